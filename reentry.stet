@@ -4,7 +4,9 @@
 pub module
 
 import ./core/component
+import ./core/policy
 
 pub trait Component = component.Component
 pub type Reply<Answer> = component.Reply<Answer>
 pub type Event<C: Component> = component.Event<C>
+pub type Treatment = policy.Treatment

@@ -2,6 +2,7 @@
 
 import ./component { Component, Reply }
 import ./play { Injected, Script }
+import ./policy { Treatment }
 
 pub type Op = emit | subscribe(Int) | unsubscribe(Int) | count
 
@@ -128,4 +129,9 @@ fn Bus.drain(edit self, yield: fn(edit Bus, Int)) {
 // A script that emits, with each call injected at the given place in the trace.
 pub fn emit_with(calls: [(Size, Op)]) -> Script<Bus> {
   Script { outer: :emit, injected: calls.map(((at, operation)) => Injected<Bus> { at, operation }) }
+}
+
+// A policy that allows count, and gives every other call the same treatment.
+pub fn treat_changes(_running: Op, _listener: Int, attempt: Op, treatment: Treatment) -> Treatment {
+  if attempt == :count { :allow } else { treatment }
 }

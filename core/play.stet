@@ -1,6 +1,11 @@
 // Runs one outer operation, with calls injected into its callbacks.
+//
+// The player applies a policy itself: it leaves out each refused call, and makes each deferred one
+// once the operation that it waits for has returned. That shows what the component should do. To
+// see what it really does, play it with no policy, so that every call reaches it.
 
-import ./component { Component, Event }
+import ./component { Component, Event, Reply }
+import ./policy { Ruling, Treatment, rule }
 
 // A moment at which a callback can call back: as it starts, or after a call that it made. A call
 // made there would be event number `at` of the trace, inside `depth` operations.
@@ -13,36 +18,83 @@ pub data Script<C: Component> { outer: C.Operation, injected: List<Injected<C>> 
 
 pub data Run<C: Component> { trace: List<Event<C>>, end_state: C }
 
+// Says how to treat an attempt that's made while a running operation is paused at a callback.
+pub type Policy<C: Component> = fn(C.Operation, C.Callback, C.Operation) -> Treatment
+
+type Paused<C: Component> { operation: C.Operation, callback: C.Callback }
+type Deferred<C: Component> { operation: C.Operation, level: Size }
+
 type Player<C: Component> {
   script: Script<C>,
+  policy: Policy<C>?,
   next_injected: Size = 0,
-  depth: Size = 0,
+  stack: List<Paused<C>> = [],
+  deferred: List<Deferred<C>> = [],
   trace: List<Event<C>> = [],
 }
 
 // Plays the script on a copy of `start`, and tells `on_opening` of each opening as it's reached.
-pub fn play<C: Component>(start: C, script: Script<C>, on_opening: fn(Opening)) -> Run<C> {
-  var player = Player<C> { script }, state = start
+pub fn play<C: Component>(
+  start: C,
+  script: Script<C>,
+  policy: Policy<C>?,
+  on_opening: fn(Opening),
+) -> Run<C> {
+  var player = Player<C> { script, policy }, state = start
   player.call(edit state, script.outer, on_opening)
   Run { trace: player.trace, end_state: state }
 }
 
 fn Player.call(edit self, edit state: C, operation: C.Operation, on_opening: fn(Opening)) {
   @trace.push(:called(operation))
-  reply = state.run(operation, (edit paused, callback) => {
-    @trace.push(:yielded(callback, paused.observe()))
-    @depth += 1
-    @call_back(edit paused, on_opening)
-    @depth -= 1
-  })
+  reply: Reply<C.Answer> = match @ruling(operation) {
+    :refuse => :refused
+    :defer(level) => {
+      @deferred.push(Deferred { operation, level })
+      :deferred
+    }
+    :allow => {
+      own_reply = @perform(edit state, operation, on_opening)
+      @drain(edit state, on_opening)
+      own_reply
+    }
+  }
 
   @trace.push(:returned(reply, state.observe()))
+}
+
+fn Player.ruling(self, attempt: C.Operation) -> Ruling {
+  policy = @policy else return :allow
+  rule(@stack.map(paused => policy(paused.operation, paused.callback, attempt)))
+}
+
+fn Player.perform(
+  edit self,
+  edit state: C,
+  operation: C.Operation,
+  on_opening: fn(Opening),
+) -> Reply<C.Answer> {
+  state.run(operation, (edit paused, callback) => {
+    @trace.push(:yielded(callback, paused.observe()))
+    @stack.push(Paused { operation, callback })
+    @call_back(edit paused, on_opening)
+    _ = @stack.pop()
+  })
+}
+
+// Makes the calls that were waiting for the operation that has just finished. A component does this
+// out of sight, before it returns, so only their yields go in the trace.
+fn Player.drain(edit self, edit state: C, on_opening: fn(Opening)) {
+  while @deferred.find_where(waiting => waiting.level == @stack.size) is some(at) {
+    due = @deferred.remove(at)
+    _ = @perform(edit state, due.operation, on_opening)
+  }
 }
 
 // Stands in for the outside code, and makes the calls that the script has for this callback.
 fn Player.call_back(edit self, edit state: C, on_opening: fn(Opening)) {
   loop {
-    on_opening(Opening { at: @trace.size, depth: @depth })
+    on_opening(Opening { at: @trace.size, depth: @stack.size })
     injected = @script.injected.get(@next_injected) else return
     if injected.at != @trace.size { return }
     @next_injected += 1
