@@ -14,12 +14,13 @@ pub trait Component: Copy + Owned {
   type Answer: Copy + Owned + Equal + Shown
   type View: Copy + Owned + Equal + Shown
 
-  // Takes the operation's steps, and calls `yield` wherever it would call outside code.
+  // Takes the operation's steps, and calls `yield` wherever it would call outside code. It has to
+  // do the same every time, so it mustn't depend on a clock or on random numbers.
   run(
     edit self,
     operation: Self.Operation,
     yield: fn(edit Self, Self.Callback),
-  ) -> Reply<Self.Answer> uses nothing
+  ) -> Reply<Self.Answer>
 
   // The state that users can see, without bookkeeping such as a busy flag or the deferred calls.
   observe(self) -> Self.View uses nothing

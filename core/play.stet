@@ -8,8 +8,9 @@ import ./component { Component, Event, Reply }
 import ./policy { Ruling, Treatment, rule }
 
 // A moment at which a callback can call back: as it starts, or after a call that it made. A call
-// made there would be event number `at` of the trace, inside `depth` operations.
-pub data Opening { at: Size, depth: Size }
+// made there would be event number `at` of the trace, inside `depth` operations. The run has
+// yielded `yields` times so far.
+pub data Opening { at: Size, depth: Size, yields: Size }
 
 pub data Injected<C: Component> { at: Size, operation: C.Operation }
 
@@ -28,6 +29,7 @@ type Player<C: Component> {
   script: Script<C>,
   policy: Policy<C>?,
   next_injected: Size = 0,
+  yields: Size = 0,
   stack: List<Paused<C>> = [],
   deferred: List<Deferred<C>> = [],
   trace: List<Event<C>> = [],
@@ -76,6 +78,7 @@ fn Player.perform(
 ) -> Reply<C.Answer> {
   state.run(operation, (edit paused, callback) => {
     @trace.push(:yielded(callback, paused.observe()))
+    @yields += 1
     @stack.push(Paused { operation, callback })
     @call_back(edit paused, on_opening)
     _ = @stack.pop()
@@ -94,7 +97,7 @@ fn Player.drain(edit self, edit state: C, on_opening: fn(Opening)) {
 // Stands in for the outside code, and makes the calls that the script has for this callback.
 fn Player.call_back(edit self, edit state: C, on_opening: fn(Opening)) {
   loop {
-    on_opening(Opening { at: @trace.size, depth: @stack.size })
+    on_opening(Opening { at: @trace.size, depth: @stack.size, yields: @yields })
     injected = @script.injected.get(@next_injected) else return
     if injected.at != @trace.size { return }
     @next_injected += 1

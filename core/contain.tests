@@ -1,0 +1,30 @@
+import sim
+import ./buses { Bus, emit_with }
+
+const limits = RunLimits { yields_per_call: 2, cpu_time: 10s }
+
+test "a panic stops only its run, and the openings before it are kept" {
+  sim.allow_panics(1)
+  (outcome, openings) =
+    contain(Bus { style: :stale_size }, emit_with([(2, :unsubscribe(1))]), none, limits)
+  expect outcome is :stopped(:panicked)
+  expect openings.map(opening => opening.at) == [2, 4]
+}
+
+test "each call in the script adds to the yields that are allowed" {
+  (outcome, _) = contain(Bus { style: :live }, emit_with([(2, :emit)]), none, limits)
+  expect outcome is :finished(_)
+}
+
+test "one yield too many stops the run" {
+  sim.allow_panics(1)
+  (outcome, _) = contain(Bus { style: :live, listeners: [1, 2, 3] }, emit_with([]), none, limits)
+  expect outcome is :stopped(:too_many_yields)
+}
+
+test "a cancel isn't blamed on the component" {
+  expect tasks.limit_waits(1ms, () => {
+    _ = tasks.sleep(1s)
+    _ = contain(Bus { style: :live }, emit_with([]), none, limits)
+  }) fails Canceled {}
+}
