@@ -17,7 +17,20 @@ pub data Injected<C: Component> { at: Size, operation: C.Operation }
 // The injected calls are in the order that they begin. With none, this is an ordinary call.
 pub data Script<C: Component> { outer: C.Operation, injected: List<Injected<C>> = [] }
 
-pub data Run<C: Component> { trace: List<Event<C>>, end_state: C }
+// A call that reached the component, and what came of it. `callbacks` has only its own yields.
+pub data Call<C: Component> {
+  operation: C.Operation,
+  callbacks: List<C.Callback>,
+  reply: Reply<C.Answer>,
+}
+
+// When a call ran, by a clock that ticks whenever one begins or ends.
+pub data Span { began: Size, ended: Size, was_deferred: Bool }
+
+pub data TimedCall<C: Component> { call: Call<C>, span: Span }
+
+// The calls are in the order that they ended.
+pub data Run<C: Component> { trace: List<Event<C>>, calls: List<TimedCall<C>>, end_state: C }
 
 // Says how to treat an attempt that's made while a running operation is paused at a callback.
 pub type Policy<C: Component> = fn(C.Operation, C.Callback, C.Operation) -> Treatment
@@ -33,6 +46,8 @@ type Player<C: Component> {
   stack: List<Paused<C>> = [],
   deferred: List<Deferred<C>> = [],
   trace: List<Event<C>> = [],
+  clock: Size = 0,
+  calls: List<TimedCall<C>> = [],
 }
 
 // Plays the script on a copy of `start`, and tells `on_opening` of each opening as it's reached.
@@ -44,7 +59,7 @@ pub fn play<C: Component>(
 ) -> Run<C> {
   var player = Player<C> { script, policy }, state = start
   player.call(edit state, script.outer, on_opening)
-  Run { trace: player.trace, end_state: state }
+  Run { trace: player.trace, calls: player.calls, end_state: state }
 }
 
 fn Player.call(edit self, edit state: C, operation: C.Operation, on_opening: fn(Opening)) {
@@ -75,14 +90,27 @@ fn Player.perform(
   edit state: C,
   operation: C.Operation,
   on_opening: fn(Opening),
+  was_deferred: Bool = false,
 ) -> Reply<C.Answer> {
-  state.run(operation, (edit paused, callback) => {
+  began = @tick()
+  var callbacks = List<C.Callback>()
+  reply = state.run(operation, (edit paused, callback) => {
+    callbacks.push(callback)
     @trace.push(:yielded(callback, paused.observe()))
     @yields += 1
     @stack.push(Paused { operation, callback })
     @call_back(edit paused, on_opening)
     _ = @stack.pop()
   })
+
+  span = Span { began, ended: @tick(), was_deferred }
+  @calls.push(TimedCall { call: Call { operation, callbacks, reply }, span })
+  reply
+}
+
+fn Player.tick(edit self) -> Size {
+  @clock += 1
+  @clock
 }
 
 // Makes the calls that were waiting for the operation that has just finished. A component does this
@@ -90,7 +118,7 @@ fn Player.perform(
 fn Player.drain(edit self, edit state: C, on_opening: fn(Opening)) {
   while @deferred.find_where(waiting => waiting.level == @stack.size) is some(at) {
     due = @deferred.remove(at)
-    _ = @perform(edit state, due.operation, on_opening)
+    _ = @perform(edit state, due.operation, on_opening, was_deferred: true)
   }
 }
 
