@@ -1,0 +1,145 @@
+// Decides whether one injection is safe, in two comparisons:
+// - What the component does has to match what happens when the player applies the policy for it.
+//   That covers the calls that are refused or deferred.
+// - That in turn has to match an ordering of ordinary calls, which covers those that are allowed.
+//
+// Each also compares one more ordinary call of every operation, because damage such as a busy flag
+// that's left set, or a deferred call that stays in its queue, only shows in the next call.
+
+import ./component { Component, Event }
+import ./contain { Canceled, RunLimits, Stop, call_alone, contain }
+import ./orderings { Orderings, can_order }
+import ./play { Opening, Policy, Run, Script }
+
+pub type Fault =
+  | not_allowed
+  | not_deferred
+  | not_refused
+  | no_ordering
+  | bad_deferral
+  | bad_refusal
+  | stopped(Stop)
+  | stopped_under_policy(Stop)
+  | not_repeatable
+
+pub Fault is Shown {
+  fn text(self) -> Text {
+    match self {
+      :not_allowed => "a call that should have run was refused or deferred"
+      :not_deferred => "a call that should have been deferred wasn't"
+      :not_refused => "a call that should have been refused wasn't"
+      :no_ordering => "no permitted ordering of ordinary calls gives these results"
+      :bad_deferral => "a deferred call didn't take effect exactly once, after the outer operation"
+      :bad_refusal => "a refused call had an effect"
+      :stopped(stop) => "{stop}"
+      :stopped_under_policy(stop) => "when the policy was applied for the component, {stop}"
+      :not_repeatable => "the same calls gave results that aren't equal"
+    }
+  }
+}
+
+// `expected` is the trace that was due, or is empty if there's no single one to show.
+pub data Finding<C: Component> {
+  fault: Fault,
+  trace: List<Event<C>>,
+  expected: List<Event<C>> = [],
+}
+
+pub data Judge<C: Component> {
+  start: C,
+  policy: Policy<C>,
+  orderings: Orderings,
+  follow_ups: List<C.Operation>,
+  limits: RunLimits,
+}
+
+// The traces of one ordinary call from two states that should have been alike.
+type Difference<C: Component> { actual: List<Event<C>>, expected: List<Event<C>> }
+
+// Runs the script, and returns what's wrong, if anything, and the openings that it reached. A run
+// that's stopped loses its trace.
+pub fn Judge.examine(self, script: Script<C>) -> (Finding<C>?, List<Opening>) fails Canceled {
+  (outcome, openings) = contain(@start, script, none, @limits)
+  match outcome {
+    :finished(actual) => (@compare_with_policy(script, actual), openings)
+    :stopped(stop) => (Finding { fault: :stopped(stop), trace: [] }, openings)
+  }
+}
+
+fn Judge.compare_with_policy(self, script: Script<C>, actual: Run<C>) -> Finding<C>? {
+  (outcome, _) = contain(@start, script, @policy, @limits)
+  ideal = match take outcome {
+    :finished(run) => run
+    :stopped(stop) => return Finding { fault: :stopped_under_policy(stop), trace: actual.trace }
+  }
+
+  if ideal.calls.any(timed => timed.call.reply is not :done(_)) {
+    return Finding { fault: :not_allowed, trace: actual.trace }
+  }
+
+  if actual.trace != ideal.trace { return mismatch(actual.trace, ideal.trace) }
+  if @later_difference(actual.end_state, ideal.end_state) is some(later) {
+    return mismatch(actual.trace + later.actual, ideal.trace + later.expected)
+  }
+
+  @compare_with_orderings(ideal)
+}
+
+fn Judge.compare_with_orderings(self, run: Run<C>) -> Finding<C>? {
+  view = run.end_state.observe()
+  var near_miss: Difference<C>? = none
+  is_explained = can_order(@start, run.calls, @orderings, @limits, end_state => {
+    if end_state.observe() != view { return false }
+    near_miss = @later_difference(run.end_state, end_state)
+    near_miss is none
+  })
+
+  if is_explained { return none }
+  later = near_miss else return Finding { fault: :no_ordering, trace: run.trace }
+  Finding {
+    fault: :no_ordering,
+    trace: run.trace + later.actual,
+    expected: run.trace + later.expected,
+  }
+}
+
+fn Judge.later_difference(self, actual_state: C, expected_state: C) -> Difference<C>? {
+  for operation in @follow_ups {
+    actual = @trace_alone(actual_state, operation)
+    expected = @trace_alone(expected_state, operation)
+    if actual != expected { return Difference { actual, expected } }
+  }
+
+  none
+}
+
+// A call that's stopped shows as one that never returned.
+fn Judge.trace_alone(self, state: C, operation: C.Operation) -> List<Event<C>> {
+  run = call_alone(state, operation, @limits) else return [:called(operation)]
+  run.trace
+}
+
+// Names the fault by the first place where two different traces part.
+fn mismatch<C: Component>(trace: [Event<C>], expected: [Event<C>]) -> Finding<C> {
+  var at = 0
+  while at < trace.size and at < expected.size and trace[at] == expected[at] { at += 1 }
+  fault: Fault = match (expected.get(at), trace.get(at)) {
+    (some(:returned(:refused, _)), some(:returned(:refused, _))) => :bad_refusal
+    (some(:returned(:refused, _)), _) => :not_refused
+    (some(:returned(:deferred, _)), some(:returned(:deferred, _))) => :bad_deferral
+    (some(:returned(:deferred, _)), _) => :not_deferred
+    else => delayed_fault(trace[..at])
+  }
+
+  Finding { fault, trace, expected }
+}
+
+// The two runs differ only in the calls that were held back, so the latest of those gets the blame.
+fn delayed_fault<C: Component>(shared_events: [Event<C>]) -> Fault {
+  for event in reverse shared_events {
+    if event is :returned(:refused, _) { return :bad_refusal }
+    if event is :returned(:deferred, _) { return :bad_deferral }
+  }
+
+  :not_repeatable
+}
