@@ -4,9 +4,79 @@
 pub module
 
 import ./core/component
-import ./core/policy
+import ./core/contain { RunLimits }
+import ./core/explore { explore }
+import ./core/judge { Judge }
+import ./core/orderings
+import ./core/play
+import ./core/policy as policies
+import ./core/report
+import ./core/search { Bounds }
 
+// What you declare.
 pub trait Component = component.Component
 pub type Reply<Answer> = component.Reply<Answer>
+pub type Policy<C: Component> = play.Policy<C>
+pub type Treatment = policies.Treatment
+pub type Orderings = orderings.Orderings
+
+// What you get back.
+pub type Report<C: Component> = report.Report<C>
+pub type Pair<C: Component> = report.Pair<C>
+pub type Verdict = report.Verdict
+pub type Failure<C: Component> = report.Failure<C>
+pub type NestedCall<C: Component> = report.NestedCall<C>
 pub type Event<C: Component> = component.Event<C>
-pub type Treatment = policy.Treatment
+pub type Fault = judge.Fault
+pub type Stop = contain.Stop
+pub type LeftOver = search.LeftOver
+pub type FailsAlone = explore.FailsAlone
+pub type Canceled = contain.Canceled
+
+pub data Options {
+  // How deep calls may nest. At 1, nothing is injected into a nested call.
+  depth: Size = 2,
+  // How many calls one injection may have, whether nested or in turn. It defaults to `depth`.
+  calls: Size? = none,
+  // How many injections to try.
+  budget: Size = 10_000,
+  orderings: Orderings = :linearizable,
+  // A run counts as endless once it has yielded more than this many times for each of its calls,
+  // or has used this much CPU time.
+  max_yields: Size = 1000,
+  max_time: Duration = 1s,
+}
+
+// Runs each of `operations` on a copy of `start`, and injects each of `attempts` wherever a
+// callback could make it. `policy(running, callback, attempt)` says how the component should treat
+// an attempt that's made while a running operation is paused at that callback.
+pub fn check<C: Component>(
+  start: C,
+  operations: [C.Operation],
+  attempts: [C.Operation],
+  take policy: Policy<C>,
+  options: Options = Options {},
+) -> Report<C> fails FailsAlone | Canceled uses tasks {
+  explore(
+    Judge<C> {
+      start,
+      policy,
+      orderings: options.orderings,
+      follow_ups: distinct(operations + attempts),
+      limits: RunLimits { yields_per_call: options.max_yields, cpu_time: options.max_time },
+    },
+    distinct(operations),
+    distinct(attempts),
+    Bounds {
+      depth: options.depth,
+      calls: options.calls else options.depth,
+      budget: options.budget,
+    },
+  )
+}
+
+fn distinct<T: Copy + Owned + Equal>(items: [T]) -> List<T> {
+  var kept = List<T>()
+  for item in items { kept.push_unique(item) }
+  kept
+}

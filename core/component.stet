@@ -16,7 +16,7 @@ pub trait Component: Copy + Owned {
 
   // Takes the operation's steps, and calls `yield` wherever it would call outside code. It has to
   // do the same every time, so it mustn't depend on a clock or on random numbers.
-  run(
+  concurrent run(
     edit self,
     operation: Self.Operation,
     yield: fn(edit Self, Self.Callback),

@@ -1,0 +1,71 @@
+// Has each injection that the search finds judged, and gathers the results by pair.
+
+import ./component { Component, Event }
+import ./contain { Canceled, contain }
+import ./judge { Fault, Finding, Judge }
+import ./play { Injected, Script }
+import ./report { Failure, Pair, Report, nested_calls }
+import ./search { Bounds, Search }
+
+// An outer operation fails with no call injected, so there's nothing to compare an injection with.
+pub data FailsAlone { operation: Text, fault: Fault }
+
+FailsAlone is Shown {
+  fn text(self) -> Text { "{@operation} fails with no nested call: {@fault}" }
+}
+
+pub fn explore<C: Component>(
+  judge: Judge<C>,
+  outers: [C.Operation],
+  attempts: [C.Operation],
+  bounds: Bounds,
+) -> Report<C> fails FailsAlone | Canceled {
+  var search = Search(bounds, outers.size, attempts.size), has_failed = List<Bool>()
+  var rows = outers.map(outer => attempts.map(attempt => Pair<C> { outer, attempt }))
+  while search.current() is some(plan) {
+    injected =
+      plan.steps.map(step => Injected<C> { at: step.at, operation: attempts[step.attempt] })
+    script = Script<C> { outer: outers[plan.outer], injected }
+    (finding, openings) = judge.examine(script)
+    has_failed.push(finding is not none)
+
+    if plan.parent is some(parent) {
+      edit pair = rows[plan.outer][plan.steps[plan.steps.size - 1].attempt]
+      pair.tried += 1
+
+      // If the run also fails without its last call, an earlier call has already taken the blame.
+      if finding is some(found) and not has_failed[parent] and pair.failure is none {
+        pair.failure = failure_of(judge, script, found)
+      }
+    } else if finding is some(found) {
+      fail FailsAlone { operation: "{script.outer}", fault: found.fault }
+    }
+
+    over_budget = search.left_over.over_budget
+    search.advance(plan, openings)
+
+    // An injection that isn't tried could have led on to any attempt.
+    if search.left_over.over_budget > over_budget {
+      for edit pair in rows[plan.outer] { pair.is_cut_short = true }
+    }
+  }
+
+  Report { rows, left_over: search.left_over }
+}
+
+fn failure_of<C: Component>(judge: Judge<C>, script: Script<C>, finding: Finding<C>) -> Failure<C> {
+  last = script.injected[script.injected.size - 1]
+  trace = if finding.fault is :stopped(_) { lead_up(judge, script) } else { finding.trace }
+  calls = nested_calls(trace.first_items(last.at + 1))
+  Failure { fault: finding.fault, calls, trace, expected: finding.expected }
+}
+
+// Recovers a stopped run's trace as far as its last call, by playing it without that call.
+fn lead_up<C: Component>(judge: Judge<C>, take script: Script<C>) -> List<Event<C>> {
+  last = script.injected.pop() else panic("an injection has a call")
+  (outcome, _) = contain(judge.start, script, none, judge.limits)
+
+  // That run has finished once, but one that was close to the time limit may not finish again.
+  :finished(run) = outcome else return []
+  run.trace.first_items(last.at) + [Event<C>.called(last.operation)]
+}

@@ -1,0 +1,84 @@
+// The result of a check: a verdict on each pair of an outer operation and an attempted call.
+
+import ./component { Component, Event }
+import ./judge { Fault }
+import ./search { LeftOver }
+
+// A call that `callback` made while `depth` operations were in progress.
+pub data NestedCall<C: Component> { depth: Size, callback: C.Callback, operation: C.Operation }
+
+// An injection that fails, with as few calls as its pair allows. The last of `calls` is the one
+// that fails: the run passes without it. `expected` is empty if there's no single trace that was
+// due.
+pub data Failure<C: Component> {
+  fault: Fault,
+  calls: List<NestedCall<C>>,
+  trace: List<Event<C>>,
+  expected: List<Event<C>>,
+}
+
+pub type Verdict =
+  | safe
+  | unsafe
+  // Nothing failed, but the budget ran out before the outer operation's injections did.
+  | undecided
+  // The outer operation never yields.
+  | unreachable
+
+// `tried` counts the injections into `outer` whose last call was `attempt`.
+pub data Pair<C: Component> {
+  outer: C.Operation,
+  attempt: C.Operation,
+  tried: Size = 0,
+  is_cut_short: Bool = false,
+  failure: Failure<C>? = none,
+}
+
+pub fn Pair.verdict(self) -> Verdict {
+  claim (result == :unsafe) == (@failure is not none)
+  claim if result == :safe { @tried > 0 and not @is_cut_short }
+
+  if @failure is not none { return :unsafe }
+  if @is_cut_short { return :undecided }
+  if @tried == 0 { :unreachable } else { :safe }
+}
+
+// There's a row for each outer operation, with a pair for each attempt.
+pub data Report<C: Component> { rows: List<List<Pair<C>>>, left_over: LeftOver }
+
+// Returns none unless `outer` was listed as an operation, and `attempt` as an attempt.
+pub fn Report.pair(self, outer: C.Operation, attempt: C.Operation) -> Pair<C>? {
+  @pairs().first_where(pair => pair.outer == outer and pair.attempt == attempt)
+}
+
+pub fn Report.pairs(self) -> List<Pair<C>> { @rows.flat_map(row => row) }
+
+pub fn Report.tried(self) -> Int { @rows.sum(row => row.sum(pair => pair.tried)) }
+
+// Whether every injection within the depth was tried and passed. It's false if there were none, so
+// that a component which forgets to yield doesn't pass.
+pub fn Report.is_safe(self) -> Bool {
+  verdicts = @pairs().map(pair => pair.verdict())
+  verdicts.has(:safe) and not verdicts.has(:unsafe) and not verdicts.has(:undecided)
+}
+
+// Lists the nested calls in the trace of one outer operation, which needn't be complete.
+internal fn nested_calls<C: Component>(trace: [Event<C>]) -> List<NestedCall<C>> {
+  // For each operation in progress, this has its latest callback, if it has made one.
+  var stack = List<C.Callback?>(), calls = List<NestedCall<C>>()
+  for event in trace {
+    match event {
+      :called(operation) => {
+        if stack.last() is some(some(callback)) {
+          calls.push(NestedCall { depth: stack.size, callback, operation })
+        }
+
+        stack.push(none)
+      }
+      :yielded(callback, _) => stack[stack.size - 1] = some(callback)
+      :returned(_, _) => _ = stack.pop()
+    }
+  }
+
+  calls
+}
