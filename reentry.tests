@@ -97,3 +97,28 @@ test "an operation that fails with nothing injected fails the check" {
     fault: :stopped(:too_many_yields),
   }
 }
+
+test "a broken refusal is printed beside what was expected" {
+  bus = Bus { style: :refusing_too_late, listeners: [1] }
+  refuse = treat_changes(_, _, _, :refuse)
+  result = check(bus, [:emit, :count], [:subscribe(3)], refuse, Options { depth: 1 })
+  expect "{result}" == """
+    attempt       during emit  during count
+    subscribe(3)  UNSAFE       unreachable
+
+    Tried 1 injection. Left over: 0 past the budget, 0 past the depth and 1 past the number of calls.
+
+    subscribe(3) during emit: a refused call had an effect
+      emit
+        yields 1, state [1]
+          subscribe(3)  <- this call
+            is refused, state [1, 3]
+        returns 0, state [1, 3]
+    Expected:
+      emit
+        yields 1, state [1]
+          subscribe(3)
+            is refused, state [1]
+        returns 0, state [1]
+    """
+}

@@ -1,5 +1,8 @@
 // The result of a check: a verdict on each pair of an outer operation and an attempted call.
 
+part report_text
+
+import unicode
 import ./component { Component, Event }
 import ./judge { Fault }
 import ./search { LeftOver }
