@@ -1,0 +1,78 @@
+// Components that fail in ways that an event bus doesn't.
+
+import reentry { Component, FailsAlone, Fault, Options, Reply, Treatment }
+import sim
+
+type Op = work | poke
+
+// What a poke does to the work that it interrupts.
+type Flaw = spins | keeps_yielding | spoils_the_next | breaks_at_depth_three | is_dropped | is_nan
+
+type Worker { flaw: Flaw, depth: Int = 0, is_poked: Bool = false }
+
+Worker is Component {
+  fn run(edit self, operation: Op, yield: fn(edit Worker, Text)) -> Reply<Bool> {
+    if operation == :poke { return @poke() }
+    was_poked = @is_poked
+    @depth += 1
+    yield(edit self, "progress")
+    while @is_poked and @flaw == :spins { @depth = (@depth + 1) % 7 }
+    while @is_poked and @flaw == :keeps_yielding { yield(edit self, "retry") }
+    @depth -= 1
+    :done(was_poked)
+  }
+
+  fn observe(self) -> F64 {
+    if @flaw == :is_nan { 0.0 / 0.0 } else { 0.0 }
+  }
+}
+
+fn Worker.poke(edit self) -> Reply<Bool> {
+  if @flaw == :is_dropped {
+    if @depth == 0 { panic("this poke was never meant to run") }
+    return :deferred
+  }
+
+  if @depth >= if @flaw == :breaks_at_depth_three { 3 } else { 1 } { @is_poked = true }
+  :done(false)
+}
+
+fn treat_all(_running: Op, _callback: Text, _attempt: Op, treatment: Treatment) -> Treatment {
+  treatment
+}
+
+fn fault(flaw: Flaw, treatment: Treatment = :allow) -> Fault? {
+  options = Options { depth: 1, max_yields: 5 }
+  report = reentry.check(Worker { flaw }, [:work], [:poke], treat_all(_, _, _, treatment), options)
+  report.pairs()[0].failure?.fault
+}
+
+test "a call that makes the component loop forever is unsafe" {
+  sim.allow_panics(2)
+  expect fault(:spins) == :stopped(:out_of_time)
+  expect fault(:keeps_yielding) == :stopped(:too_many_yields)
+}
+
+test "an allowed call whose damage only shows in the next call is unsafe" {
+  expect fault(:spoils_the_next) == :no_ordering
+}
+
+test "a deferred call that's dropped is unsafe, even if making it would panic" {
+  sim.allow_panics(9)
+  expect fault(:is_dropped, :defer) == :stopped_under_policy(:panicked)
+}
+
+test "a view that never equals itself fails the check" {
+  expect fault(:is_nan) fails FailsAlone { operation: "work", fault: :not_repeatable }
+}
+
+test "a fault three calls deep is found at depth 3, and counted as left over at depth 2" {
+  (worker, allow) = (Worker { flaw: :breaks_at_depth_three }, treat_all(_, _, _, :allow))
+  shallow = reentry.check(worker, [:work], [:work, :poke], allow, Options { depth: 2, calls: 3 })
+  expect shallow.is_safe() and shallow.left_over.over_depth > 0
+
+  deep = reentry.check(worker, [:work], [:work, :poke], allow, Options { depth: 3 })
+  failure = deep.pair(:work, :poke)?.failure else panic("the pair isn't unsafe")
+  expect failure.calls.map(call => (Int(call.depth), call.operation))
+    == [(1, :work), (2, :work), (3, :poke)]
+}
