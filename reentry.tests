@@ -46,6 +46,12 @@ test "a failure that takes two calls lists both" {
   expect path(found) == [(1, 1, :subscribe(3)), (1, 1, :unsubscribe(1))]
 }
 
+test "of calls that only fail together, the last is blamed" {
+  // The removal shifts the list, so emit skips the first new listener and notifies the second.
+  found = failure(check_emit(:live, :allow, Options { depth: 3 }), :subscribe(3))
+  expect path(found) == [(1, 2, :unsubscribe(1)), (1, 2, :subscribe(3)), (1, 2, :subscribe(3))]
+}
+
 test "a call that makes the component panic is named, with what led up to it" {
   sim.allow_panics(1)
   found = failure(check_emit(:stale_size, :allow, Options { depth: 1 }), :unsubscribe(1))
