@@ -61,8 +61,15 @@ pub fn Report.tried(self) -> Int { @rows.sum(row => row.sum(pair => pair.tried))
 // Whether every injection within the depth was tried and passed. It's false if there were none, so
 // that a component which forgets to yield doesn't pass.
 pub fn Report.is_safe(self) -> Bool {
-  verdicts = @pairs().map(pair => pair.verdict())
-  verdicts.has(:safe) and not verdicts.has(:unsafe) and not verdicts.has(:undecided)
+  spec is_clean = @rows.all(row => row.all(pair => pair.failure is none and not pair.is_cut_short))
+
+  claim result == (is_clean and @rows.any(row => row.any(pair => pair.tried > 0)))
+
+  @has(:safe) and not @has(:unsafe) and not @has(:undecided)
+}
+
+fn Report.has(self, verdict: Verdict) -> Bool {
+  @rows.any(row => row.any(pair => pair.verdict() == verdict))
 }
 
 // Lists the nested calls in the trace of one outer operation, which needn't be complete.
