@@ -13,14 +13,12 @@ import ./core/policy as policies
 import ./core/report
 import ./core/search { Bounds }
 
-// What you declare.
 pub trait Component = component.Component
 pub type Reply<Answer> = component.Reply<Answer>
 pub type Policy<C: Component> = play.Policy<C>
 pub type Treatment = policies.Treatment
 pub type Orderings = orderings.Orderings
 
-// What you get back.
 pub type Report<C: Component> = report.Report<C>
 pub type Pair<C: Component> = report.Pair<C>
 pub type Verdict = report.Verdict

@@ -16,6 +16,7 @@ pub trait Component: Copy + Owned {
 
   // Takes the operation's steps, and calls `yield` wherever it would call outside code. It has to
   // do the same every time, so it mustn't depend on a clock or on random numbers.
+  // allow(may-not-terminate): each nested call uses up one of a finite script, under a time limit.
   concurrent run(
     edit self,
     operation: Self.Operation,

@@ -38,6 +38,8 @@ pub fn can_order<C: Component>(
     alone = call_alone(state, call.operation, limits) else continue
     if alone.calls[0].call != call { continue }
     rest = calls[..at] + calls[at + 1..]
+
+    // allow(may-not-terminate): each level has one call fewer.
     if can_order(alone.end_state, rest, orderings, limits, accepts) { return true }
   }
 

@@ -25,7 +25,7 @@ pub type Verdict =
   | unsafe
   // Nothing failed, but the budget ran out before the outer operation's injections did.
   | undecided
-  // The outer operation never yields.
+  // Nothing can be injected: the outer operation never yields, or the options allow no call.
   | unreachable
 
 // `tried` counts the injections into `outer` whose last call was `attempt`.

@@ -22,18 +22,21 @@ Emitter is Component {
       return :deferred
     }
 
+    if operation == :emit { return :done(@emit(yield)) }
     found = @listeners.size
-    match operation {
-      :emit => return :done(@emit(yield))
-      :subscribe(listener) => @listeners.push(listener)
-      :unsubscribe(listener) => @listeners.retain(other => other != listener)
-      :count => {}
-    }
-
+    @change_listeners(operation)
     :done(found)
   }
 
   fn observe(self) -> List<Listener> { @listeners }
+}
+
+fn Emitter.change_listeners(edit self, operation: Operation) {
+  match operation {
+    :subscribe(listener) => @listeners.push(listener)
+    :unsubscribe(listener) => @listeners.retain(other => other != listener)
+    :emit | :count => {}
+  }
 }
 
 fn Emitter.emit(edit self, yield: fn(edit Emitter, Listener)) -> Int {
@@ -45,7 +48,7 @@ fn Emitter.emit(edit self, yield: fn(edit Emitter, Listener)) -> Int {
   }
 
   @is_emitting = false
-  while @pending.pop_front() is some(change) { _ = @run(change, yield) }
+  while @pending.pop_front() is some(change) { @change_listeners(change) }
   notified
 }
 
