@@ -18,3 +18,15 @@
 5. An allowed call is safe only if some permitted ordering of ordinary calls gives the same results.
 6. A component that keeps its policy is never called unsafe.
 7. Every unsafe pair comes with the nested call that fails, even if it makes my component panic.
+
+## Other rules
+- A callback counts as an effect, so a call mustn't yield as it's being refused or deferred.
+- After each injection, every listed operation is tried once more as an ordinary call, and has to
+  behave as it would have after the matching ordinary calls. If it's stopped both times, that passes.
+- An injection that fails, even by a panic, is still extended by further calls. Those aren't blamed
+  unless the run passes without them.
+- Once the budget turns away an injection into an operation, all of that operation's pairs that
+  aren't unsafe are undecided.
+- An injection that's ruled out in several ways is counted once: by depth, then calls, then budget.
+- An operation or an attempt that's listed twice is tried once.
+- An outer operation that replies `:refused` or `:deferred` with nothing injected fails the check.
