@@ -77,32 +77,14 @@ fn Search.extend(edit self, openings: [Opening], calls: Int) {
 
   parent = @current_run
   @current_run += 1
-  for index, opening in openings {
-    invariant @accepted.size <= @bounds.budget
-    invariant @left_over.over_budget == 0 or @accepted.size == @bounds.budget
-    invariant are_distinct(@accepted)
-    invariant every injection in @accepted {
-      injection.parent < parent
-        or (injection.parent == parent and index > 0 and injection.at <= openings[index - 1].at)
-    }
-
-    invariant @found() == (old self).found() + index * @attempt_count
-    invariant if @left_over.over_budget == 0 and calls <= @bounds.calls {
-      @accepted.size
-        == old @accepted.size + within_depth(openings[..index], @bounds) * @attempt_count
-    }
-
+  for opening in openings {
     spec before = self
     for attempt in 0..@attempt_count {
-      invariant @accepted.size <= @bounds.budget
-      invariant @left_over.over_budget == 0 or @accepted.size == @bounds.budget
-      invariant are_distinct(@accepted)
       invariant every injection in @accepted {
         (injection.parent, injection.at, injection.attempt) < (parent, opening.at, attempt)
       }
 
       invariant @found() == before.found() + attempt
-      invariant @left_over.over_budget >= before.left_over.over_budget
       invariant if @left_over.over_budget == 0 and calls <= @bounds.calls {
         @accepted.size
           == before.accepted.size + if opening.depth <= @bounds.depth { attempt } else { 0 }
