@@ -22,6 +22,7 @@ Emitter is Component {
       return :deferred
     }
 
+    // allow(may-not-terminate): a listener may emit again, but only to the depth of the check.
     if operation == :emit { return :done(@emit(yield)) }
     found = @listeners.size
     @change_listeners(operation)
