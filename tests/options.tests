@@ -1,0 +1,70 @@
+// Checks that what's passed to `check` reaches the runs that it makes.
+
+import reentry { Component, Fault, Options, Reply, Treatment }
+import sim
+
+type Op = work | poke | inspect
+
+// A poke that interrupts work marks the mill, and gives that work more to do.
+type Mill {
+  steps_if_poked: Size = 0,
+  yields_before: Size = 1,
+  yields_if_poked: Size = 0,
+  is_working: Bool = false,
+  is_marked: Bool = false,
+}
+
+Mill is Component {
+  fn run(edit self, operation: Op, yield: fn(edit Mill, Int)) -> Reply<Bool> {
+    match operation {
+      :work => @work(yield)
+      :poke => if @is_working { @is_marked = true }
+      :inspect => return :done(@is_marked)
+    }
+
+    :done(false)
+  }
+
+  fn observe(self) -> Int { 0 }
+}
+
+fn Mill.work(edit self, yield: fn(edit Mill, Int)) {
+  was_marked = @is_marked
+  @is_working = true
+  for _ in 0..@yields_before { yield(edit self, 0) }
+  @is_working = false
+  if was_marked or not @is_marked { return }
+  for _ in 0..@yields_if_poked { yield(edit self, 0) }
+  for _ in 0..@steps_if_poked { @is_working = not @is_working }
+  @is_working = false
+}
+
+fn allow_all(_running: Op, _callback: Int, _attempt: Op) -> Treatment { :allow }
+
+fn poke_fault(mill: Mill, operations: [Op], attempts: [Op], options: Options) -> Fault? {
+  reentry.check(mill, operations, attempts, allow_all, options).pair(:work, :poke)?.failure?.fault
+}
+
+test "damage is found by a later call, whether that's listed as an operation or an attempt" {
+  options = Options { depth: 1 }
+  expect poke_fault(Mill {}, [:work], [:poke], options) is none
+  expect poke_fault(Mill {}, [:work, :inspect], [:poke], options) == :no_ordering
+  expect poke_fault(Mill {}, [:work], [:poke, :inspect], options) == :no_ordering
+}
+
+test "max_time decides whether a slow run is stopped" {
+  sim.allow_panics(1)
+  slow = Mill { steps_if_poked: 10_000_000 }
+  expect poke_fault(slow, [:work], [:poke], Options { depth: 1, max_time: 1h }) is none
+  expect poke_fault(slow, [:work], [:poke], Options { depth: 1, max_time: 1ms })
+    == :stopped(:out_of_time)
+}
+
+test "max_yields counts the yields on both sides of a nested call" {
+  sim.allow_panics(3)
+  options = Options { depth: 1, max_yields: 3 }
+  expect poke_fault(Mill { yields_before: 3, yields_if_poked: 3 }, [:work], [:poke], options)
+    == :no_ordering
+  expect poke_fault(Mill { yields_before: 3, yields_if_poked: 4 }, [:work], [:poke], options)
+    == :stopped(:too_many_yields)
+}
