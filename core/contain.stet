@@ -2,7 +2,7 @@
 // call, so it has to be a finding and not the end of the check.
 
 import tasks
-import ./component { Component }
+import ./component { Component, Event }
 import ./play { Opening, Policy, Run, Script, play }
 
 // A run may yield `yields_per_call` times for each call in its script.
@@ -21,22 +21,29 @@ pub Stop is Shown {
   }
 }
 
-pub type Outcome<C: Component> = finished(Run<C>) | stopped(Stop)
+// A stopped injection has its trace as far as the last callback or nested call that it got to.
+pub type Outcome<C: Component> = finished(Run<C>) | stopped(Stop, List<Event<C>>)
 
 // The check's own task was canceled, which says nothing about the component.
 pub data Canceled {}
 
-// Keeps the openings outside the run's task, so that those before a stop can still be tried.
-port Openings {
-  add(opening: Opening)
-  all() -> List<Opening>
+// Keeps a run's progress outside its task, so that what came before a stop isn't lost.
+port Progress<C: Component> {
+  add(opening: Opening, events: [Event<C>])
+  openings() -> List<Opening>
+  trace() -> List<Event<C>>
 }
 
-shared type OpeningLog { openings: List<Opening> = [] }
+shared type ProgressLog<C: Component> { reached: List<Opening> = [], events: List<Event<C>> = [] }
 
-OpeningLog is Openings {
-  fn add(edit self, opening: Opening) { @openings.push(opening) }
-  fn all(self) -> List<Opening> { @openings }
+ProgressLog<C: Component> is Progress<C> {
+  fn add(edit self, opening: Opening, events: [Event<C>]) {
+    @reached.push(opening)
+    @events.extend(events)
+  }
+
+  fn openings(self) -> List<Opening> { @reached }
+  fn trace(self) -> List<Event<C>> { @events }
 }
 
 // Returns how the run ended, and the openings that it reached.
@@ -47,10 +54,14 @@ pub fn contain<C: Component>(
   limits: RunLimits,
 ) -> (Outcome<C>, List<Opening>) fails Canceled {
   if tasks.is_canceled() { fail Canceled {} }
-  with Openings = OpeningLog {} {
+  with Progress = ProgressLog<C> {} {
     outcome = tasks.isolated(limits: tasks.Limits { cpu: :total(limits.cpu_time) }, () => {
-      run = play(start, script, policy, opening => {
-        Openings.add(opening)
+      var logged = 0
+      run = play(start, script, policy, (opening, trace) => {
+        // Most runs are ordinary calls, and nothing shows the trace of one that's stopped.
+        if script.injected.is_empty() { logged = trace.size }
+        Progress<C>.add(opening, trace[logged..])
+        logged = trace.size
 
         // A callback can't fail, so a panic is the only way out of the component.
         if is_runaway(opening, script, limits) { panic("the component keeps yielding") }
@@ -58,11 +69,18 @@ pub fn contain<C: Component>(
 
       Outcome<C>.finished(run)
     }) catch tasks.StopReport(report) {
-      ran_away = Openings.all().last() is some(last) and is_runaway(last, script, limits)
-      :stopped(stop_for(report.reason, ran_away))
+      ran_away = Progress<C>.openings().last() is some(last) and is_runaway(last, script, limits)
+      var trace = Progress<C>.trace()
+
+      // A nested call may have been stopped before it got to an opening of its own.
+      if script.injected.first_where(call => call.at == trace.size) is some(call) {
+        trace.push(:called(call.operation))
+      }
+
+      :stopped(stop_for(report.reason, ran_away), trace)
     }
 
-    (outcome, Openings.all())
+    (outcome, Progress<C>.openings())
   }
 }
 

@@ -3,11 +3,13 @@ import ./buses { Bus, emit_with }
 
 const limits = RunLimits { yields_per_call: 2, cpu_time: 10s }
 
-test "a panic stops only its run, and the openings before it are kept" {
+test "a panic stops only its run, and the trace and openings before it are kept" {
   sim.allow_panics(1)
   (outcome, openings) =
     contain(Bus { style: :stale_size }, emit_with([(2, :unsubscribe(1))]), none, limits)
-  expect outcome is :stopped(:panicked)
+  :stopped(:panicked, trace) = outcome else panic("the run didn't panic")
+  expect trace
+    == [:called(:emit), :yielded(1, [1, 2]), :called(:unsubscribe(1)), :returned(:done(0), [2])]
   expect openings.map(opening => opening.at) == [2, 4]
 }
 
@@ -19,7 +21,7 @@ test "each call in the script adds to the yields that are allowed" {
 test "one yield too many stops the run" {
   sim.allow_panics(1)
   (outcome, _) = contain(Bus { style: :live, listeners: [1, 2, 3] }, emit_with([]), none, limits)
-  expect outcome is :stopped(:too_many_yields)
+  expect outcome is :stopped(:too_many_yields, _)
 }
 
 test "a cancel isn't blamed on the component" {

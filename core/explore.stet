@@ -1,7 +1,7 @@
 // Has each injection that the search finds judged, and gathers the results by pair.
 
-import ./component { Component, Event }
-import ./contain { Canceled, contain }
+import ./component { Component }
+import ./contain { Canceled }
 import ./judge { Fault, Finding, Judge }
 import ./play { Injected, Script }
 import ./report { Failure, Pair, Report, nested_calls }
@@ -35,7 +35,7 @@ pub fn explore<C: Component>(
 
       // If the run also fails without its last call, an earlier call has already taken the blame.
       if finding is some(found) and not has_failed[parent] and pair.failure is none {
-        pair.failure = failure_of(judge, script, found)
+        pair.failure = failure_of(script, found)
       }
     } else if finding is some(found) {
       fail FailsAlone { operation: "{script.outer}", fault: found.fault }
@@ -53,19 +53,10 @@ pub fn explore<C: Component>(
   Report { rows, left_over: search.left_over }
 }
 
-fn failure_of<C: Component>(judge: Judge<C>, script: Script<C>, finding: Finding<C>) -> Failure<C> {
-  last = script.injected[script.injected.size - 1]
-  trace = if finding.fault is :stopped(_) { lead_up(judge, script) } else { finding.trace }
-  calls = nested_calls(trace.first_items(last.at + 1))
-  Failure { fault: finding.fault, calls, trace, expected: finding.expected }
-}
+fn failure_of<C: Component>(script: Script<C>, finding: Finding<C>) -> Failure<C> {
+  lead_up = finding.trace.first_items(script.injected[script.injected.size - 1].at + 1)
 
-// Recovers a stopped run's trace as far as its last call, by playing it without that call.
-fn lead_up<C: Component>(judge: Judge<C>, take script: Script<C>) -> List<Event<C>> {
-  last = script.injected.pop() else panic("an injection has a call")
-  (outcome, _) = contain(judge.start, script, none, judge.limits)
-
-  // That run has finished once, but one that was close to the time limit may not finish again.
-  :finished(run) = outcome else return []
-  run.trace.first_items(last.at) + [Event<C>.called(last.operation)]
+  // A run that kept yielding would fill the report with what came after the call.
+  trace = if finding.fault is :stopped(_) { lead_up } else { finding.trace[..] }
+  Failure { fault: finding.fault, calls: nested_calls(lead_up), trace, expected: finding.expected }
 }

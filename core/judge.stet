@@ -56,13 +56,12 @@ pub data Judge<C: Component> {
 // The traces of one ordinary call from two states that should have been alike.
 type Difference<C: Component> { actual: List<Event<C>>, expected: List<Event<C>> }
 
-// Runs the script, and returns what's wrong, if anything, and the openings that it reached. A run
-// that's stopped loses its trace.
+// Runs the script, and returns what's wrong, if anything, and the openings that it reached.
 pub fn Judge.examine(self, script: Script<C>) -> (Finding<C>?, List<Opening>) fails Canceled {
   (outcome, openings) = contain(@start, script, none, @limits)
   match outcome {
     :finished(actual) => (@compare_with_policy(script, actual), openings)
-    :stopped(stop) => (Finding { fault: :stopped(stop), trace: [] }, openings)
+    :stopped(stop, trace) => (Finding { fault: :stopped(stop), trace }, openings)
   }
 }
 
@@ -70,7 +69,7 @@ fn Judge.compare_with_policy(self, script: Script<C>, actual: Run<C>) -> Finding
   (outcome, _) = contain(@start, script, @policy, @limits)
   ideal = match take outcome {
     :finished(run) => run
-    :stopped(stop) => return Finding { fault: :stopped_under_policy(stop), trace: actual.trace }
+    :stopped(stop, _) => return Finding { fault: :stopped_under_policy(stop), trace: actual.trace }
   }
 
   if ideal.calls.any(timed => timed.call.reply is not :done(_)) {

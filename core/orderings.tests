@@ -6,7 +6,7 @@ const limits = RunLimits { yields_per_call: 99, cpu_time: 10s }
 // Returns the rules under which ordinary calls can explain an emit with these calls injected.
 fn explained_by(style: Style, injected: [(Size, Op)]) -> List<Orderings> {
   start = Bus { style }
-  run = play(start, emit_with(injected), none, _ => {})
+  run = play(start, emit_with(injected), none, (_, _) => {})
   Orderings.all.filter(
     orderings => can_order(
       start,
@@ -45,13 +45,18 @@ test "only any_order may swap calls that were made in turn, and never a deferred
 }
 
 test "the state at the end has to be accepted" {
-  run = play(Bus { style: :snapshot }, emit_with([(2, :count)]), none, _ => {})
+  run = play(Bus { style: :snapshot }, emit_with([(2, :count)]), none, (_, _) => {})
   expect not can_order(Bus { style: :snapshot }, run.calls, :any_order, limits, _ => false)
 }
 
 test "equal calls inside one another are tried in just one order" {
   start = Bus { style: :snapshot }
-  run = play(start, emit_with(List.filled_by(20, i => (Size(2 * i + 2), Op.emit))), none, _ => {})
+  run = play(
+    start,
+    emit_with(List.filled_by(20, i => (Size(2 * i + 2), Op.emit))),
+    none,
+    (_, _) => {},
+  )
   var orders = 0
   _ = can_order(start, run.calls, :linearizable, limits, _ => {
     orders += 1

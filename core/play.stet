@@ -50,19 +50,25 @@ type Player<C: Component> {
   calls: List<TimedCall<C>> = [],
 }
 
-// Plays the script on a copy of `start`, and tells `on_opening` of each opening as it's reached.
+// Plays the script on a copy of `start`, and tells `on_opening` of each opening as it's reached,
+// with the trace so far.
 pub fn play<C: Component>(
   start: C,
   script: Script<C>,
   policy: Policy<C>?,
-  on_opening: fn(Opening),
+  on_opening: fn(Opening, [Event<C>]),
 ) -> Run<C> {
   var player = Player<C> { script, policy }, state = start
   player.call(edit state, script.outer, on_opening)
   Run { trace: player.trace, calls: player.calls, end_state: state }
 }
 
-fn Player.call(edit self, edit state: C, operation: C.Operation, on_opening: fn(Opening)) {
+fn Player.call(
+  edit self,
+  edit state: C,
+  operation: C.Operation,
+  on_opening: fn(Opening, [Event<C>]),
+) {
   @trace.push(:called(operation))
   reply: Reply<C.Answer> = match @ruling(operation) {
     :refuse => :refused
@@ -89,7 +95,7 @@ fn Player.perform(
   edit self,
   edit state: C,
   operation: C.Operation,
-  on_opening: fn(Opening),
+  on_opening: fn(Opening, [Event<C>]),
   was_deferred: Bool = false,
 ) -> Reply<C.Answer> {
   began = @tick()
@@ -115,7 +121,7 @@ fn Player.tick(edit self) -> Size {
 
 // Makes the calls that were waiting for the operation that has just finished. A component does this
 // out of sight, before it returns, so only their yields go in the trace.
-fn Player.drain(edit self, edit state: C, on_opening: fn(Opening)) {
+fn Player.drain(edit self, edit state: C, on_opening: fn(Opening, [Event<C>])) {
   while @deferred.find_where(waiting => waiting.level == @stack.size) is some(at) {
     due = @deferred.remove(at)
     _ = @perform(edit state, due.operation, on_opening, was_deferred: true)
@@ -123,9 +129,9 @@ fn Player.drain(edit self, edit state: C, on_opening: fn(Opening)) {
 }
 
 // Stands in for the outside code, and makes the calls that the script has for this callback.
-fn Player.call_back(edit self, edit state: C, on_opening: fn(Opening)) {
+fn Player.call_back(edit self, edit state: C, on_opening: fn(Opening, [Event<C>])) {
   loop {
-    on_opening(Opening { at: @trace.size, depth: @stack.size, yields: @yields })
+    on_opening(Opening { at: @trace.size, depth: @stack.size, yields: @yields }, @trace)
     injected = @script.injected.get(@next_injected) else return
     if injected.at != @trace.size { return }
     @next_injected += 1

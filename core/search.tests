@@ -11,7 +11,7 @@ fn explore(bounds: Bounds, attempts: [Op]) -> (List<Text>, LeftOver) {
       Bus { style: :snapshot, listeners: [1] },
       emit_with(calls),
       none,
-      found => openings.push(found),
+      (found, _) => openings.push(found),
     )
     if not calls.is_empty() { tried.push(calls.map(((at, op)) => "{op}@{at}").join(" ")) }
     search.advance(plan, openings)

@@ -6,7 +6,14 @@ import sim
 type Op = work | poke
 
 // What a poke does to the work that it interrupts.
-type Flaw = spins | keeps_yielding | spoils_the_next | breaks_at_depth_three | is_dropped | is_nan
+type Flaw =
+  | panics
+  | spins
+  | keeps_yielding
+  | spoils_the_next
+  | breaks_at_depth_three
+  | is_dropped
+  | is_nan
 
 type Worker { flaw: Flaw, depth: Int = 0, is_poked: Bool = false }
 
@@ -28,6 +35,7 @@ Worker is Component {
 }
 
 fn Worker.poke(edit self) -> Reply<Bool> {
+  if @flaw == :panics and @depth > 0 { panic("the work was interrupted") }
   if @flaw == :is_dropped {
     if @depth == 0 { panic("this poke was never meant to run") }
     return :deferred
@@ -60,6 +68,15 @@ test "an allowed call whose damage only shows in the next call is unsafe" {
 test "a deferred call that's dropped is unsafe, even if making it would panic" {
   sim.allow_panics(9)
   expect fault(:is_dropped, :defer) == :stopped_under_policy(:panicked)
+}
+
+test "a call that panics at once is the end of its failure's trace" {
+  sim.allow_panics(1)
+  allow = treat_all(_, _, _, :allow)
+  report = reentry.check(Worker { flaw: :panics }, [:work], [:poke], allow, Options { depth: 1 })
+  failure = report.pairs()[0].failure else panic("the pair isn't unsafe")
+  expect failure.trace == [:called(:work), :yielded("progress", 0.0), :called(:poke)]
+  expect failure.calls.map(call => call.operation) == [:poke]
 }
 
 test "a view that never equals itself fails the check" {
