@@ -9,6 +9,11 @@
 - **In what order do deferred calls take effect?** In the order that they were made. A component
   that uses another order is unsafe wherever the order shows.
 - **What is a "pair"?** An outer operation, and a call that's attempted at any depth inside it.
+- **Which calls are blamed in a run that already fails?** Those that are themselves treated wrongly:
+  refused or deferred against the policy or with the wrong effect, or let in against it. An allowed
+  call that runs isn't, though its run matches no ordering. Once an earlier call has visibly broken
+  the policy, a later one is only held to its own reply, and if that's `:deferred`, it may wait for
+  any operation that it's inside, if the component would let it in once that has returned.
 
 ## Rules that must always hold
 1. Every injection that I can reach within my depth and budget is tried, and none is tried twice.
@@ -23,8 +28,7 @@
 - A callback counts as an effect, so a call mustn't yield as it's being refused or deferred.
 - After each injection, every listed operation is tried once more as an ordinary call, and has to
   behave as it would have after the matching ordinary calls. If it's stopped both times, that passes.
-- An injection that fails, even by a panic, is still extended by further calls. Those aren't blamed
-  unless the run passes without them.
+- An injection that fails, even by a panic, is still extended by further calls.
 - Once the budget turns away an injection into an operation, all of that operation's pairs that
   aren't unsafe are undecided.
 - An injection that's ruled out in several ways is counted once: by depth, then calls, then budget.

@@ -95,8 +95,8 @@ one. Its `verdict()` is one of these:
 
 | Verdict | Meaning |
 |-|-|
-| `:safe` | Within `depth` and `calls`, adding that attempt never made a passing run fail. |
-| `:unsafe` | It did. `pair.failure` has the `fault`, the `trace`, and the nested `calls`, of which the last is the one that fails. |
+| `:safe` | Within `depth` and `calls`, that attempt was never treated wrongly, and never made a passing run fail. |
+| `:unsafe` | It was, or it did. `pair.failure` has the `fault`, the `trace`, and the nested `calls`, of which the last is the one that fails. |
 | `:undecided` | Nothing failed, but the budget ran out. |
 | `:unreachable` | Nothing could be injected, as when the outer operation never yields. |
 

@@ -24,6 +24,13 @@ pub Stop is Shown {
 // A stopped injection has its trace as far as the last callback or nested call that it got to.
 pub type Outcome<C: Component> = finished(Run<C>) | stopped(Stop, List<Event<C>>)
 
+pub fn Outcome.trace(self) -> [Event<C>] {
+  match self {
+    :finished(run) => run.trace
+    :stopped(_, trace) => trace
+  }
+}
+
 // The check's own task was canceled, which says nothing about the component.
 pub data Canceled {}
 

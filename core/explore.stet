@@ -26,23 +26,22 @@ pub fn explore<C: Component>(
     injected =
       plan.steps.map(step => Injected<C> { at: step.at, operation: attempts[step.attempt] })
     script = Script<C> { outer: outers[plan.outer], injected }
-    (finding, openings) = judge.examine(script)
-    has_failed.push(finding is not none)
+    run = judge.examine(script)
+    has_failed.push(run.finding is not none)
 
     if plan.parent is some(parent) {
       edit pair = rows[plan.outer][plan.steps[plan.steps.size - 1].attempt]
       pair.tried += 1
 
-      // If the run also fails without its last call, an earlier call has already taken the blame.
-      if finding is some(found) and not has_failed[parent] and pair.failure is none {
+      if pair.failure is none and judge.blame(script, run, has_failed[parent]) is some(found) {
         pair.failure = failure_of(script, found)
       }
-    } else if finding is some(found) {
+    } else if run.finding is some(found) {
       fail FailsAlone { operation: "{script.outer}", fault: found.fault }
     }
 
     over_budget = search.left_over.over_budget
-    search.advance(plan, openings)
+    search.advance(plan, run.openings)
 
     // An injection that isn't tried could have led on to any attempt.
     if search.left_over.over_budget > over_budget {

@@ -6,10 +6,13 @@
 // Each also compares one more ordinary call of every operation, because damage such as a busy flag
 // that's left set, or a deferred call that stays in its queue, only shows in the next call.
 
-import ./component { Component, Event }
-import ./contain { Canceled, RunLimits, Stop, call_alone, contain }
+part blame
+
+import ./component { Component, Event, Reply }
+import ./contain { Canceled, Outcome, RunLimits, Stop, call_alone, contain }
 import ./orderings { Orderings, can_order }
 import ./play { Opening, Policy, Run, Script }
+import ./policy { Ruling }
 
 pub type Fault =
   | not_allowed
@@ -56,13 +59,21 @@ pub data Judge<C: Component> {
 // The traces of one ordinary call from two states that should have been alike.
 type Difference<C: Component> { actual: List<Event<C>>, expected: List<Event<C>> }
 
-// Runs the script, and returns what's wrong, if anything, and the openings that it reached.
-pub fn Judge.examine(self, script: Script<C>) -> (Finding<C>?, List<Opening>) fails Canceled {
+// How a script's run ended, the openings that it reached, and what's wrong with it, if anything.
+pub data Examined<C: Component> {
+  outcome: Outcome<C>,
+  openings: List<Opening>,
+  finding: Finding<C>?,
+}
+
+pub fn Judge.examine(self, script: Script<C>) -> Examined<C> fails Canceled {
   (outcome, openings) = contain(@start, script, none, @limits)
-  match outcome {
-    :finished(actual) => (@compare_with_policy(script, actual), openings)
-    :stopped(stop, trace) => (Finding { fault: :stopped(stop), trace }, openings)
+  finding = match outcome {
+    :finished(actual) => @compare_with_policy(script, actual)
+    :stopped(stop, trace) => Finding<C> { fault: :stopped(stop), trace }
   }
+
+  Examined { outcome, openings, finding }
 }
 
 fn Judge.compare_with_policy(self, script: Script<C>, actual: Run<C>) -> Finding<C>? {
@@ -76,12 +87,13 @@ fn Judge.compare_with_policy(self, script: Script<C>, actual: Run<C>) -> Finding
     return Finding { fault: :not_allowed, trace: actual.trace }
   }
 
-  if actual.trace != ideal.trace { return mismatch(actual.trace, ideal.trace) }
-  if @later_difference(actual.end_state, ideal.end_state) is some(later) {
-    return mismatch(actual.trace + later.actual, ideal.trace + later.expected)
-  }
+  @compare_runs(actual, ideal) else @compare_with_orderings(ideal)
+}
 
-  @compare_with_orderings(ideal)
+fn Judge.compare_runs(self, actual: Run<C>, expected: Run<C>) -> Finding<C>? {
+  if actual.trace != expected.trace { return mismatch(actual.trace, expected.trace) }
+  later = try @later_difference(actual.end_state, expected.end_state)
+  mismatch(actual.trace + later.actual, expected.trace + later.expected)
 }
 
 fn Judge.compare_with_orderings(self, run: Run<C>) -> Finding<C>? {

@@ -11,7 +11,7 @@ fn finding(style: Style, treatment: Treatment, injected: [(Size, Op)]) -> Findin
     limits: RunLimits { yields_per_call: 99, cpu_time: 10s },
   }
 
-  judge.examine(emit_with(injected)).0
+  judge.examine(emit_with(injected)).finding
 }
 
 const one_call: List<(Size, Op)> = [(2, :subscribe(3))]

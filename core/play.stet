@@ -9,10 +9,12 @@ import ./policy { Ruling, Treatment, rule }
 
 // A moment at which a callback can call back: as it starts, or after a call that it made. A call
 // made there would be event number `at` of the trace, inside `depth` operations. The run has
-// yielded `yields` times so far.
-pub data Opening { at: Size, depth: Size, yields: Size }
+// yielded `yields` times so far. `last_ruling` is on the call that the callback has just made, and
+// is `:allow` as it starts.
+pub data Opening { at: Size, depth: Size, yields: Size, last_ruling: Ruling }
 
-pub data Injected<C: Component> { at: Size, operation: C.Operation }
+// If a call has a `ruling`, the player applies that, with or without a policy.
+pub data Injected<C: Component> { at: Size, operation: C.Operation, ruling: Ruling? = none }
 
 // The injected calls are in the order that they begin. With none, this is an ordinary call.
 pub data Script<C: Component> { outer: C.Operation, injected: List<Injected<C>> = [] }
@@ -59,7 +61,7 @@ pub fn play<C: Component>(
   on_opening: fn(Opening, [Event<C>]),
 ) -> Run<C> {
   var player = Player<C> { script, policy }, state = start
-  player.call(edit state, script.outer, on_opening)
+  player.call(edit state, script.outer, :allow, on_opening)
   Run { trace: player.trace, calls: player.calls, end_state: state }
 }
 
@@ -67,10 +69,11 @@ fn Player.call(
   edit self,
   edit state: C,
   operation: C.Operation,
+  ruling: Ruling,
   on_opening: fn(Opening, [Event<C>]),
 ) {
   @trace.push(:called(operation))
-  reply: Reply<C.Answer> = match @ruling(operation) {
+  reply: Reply<C.Answer> = match ruling {
     :refuse => :refused
     :defer(level) => {
       @deferred.push(Deferred { operation, level })
@@ -130,11 +133,16 @@ fn Player.drain(edit self, edit state: C, on_opening: fn(Opening, [Event<C>])) {
 
 // Stands in for the outside code, and makes the calls that the script has for this callback.
 fn Player.call_back(edit self, edit state: C, on_opening: fn(Opening, [Event<C>])) {
+  var last_ruling = Ruling.allow
   loop {
-    on_opening(Opening { at: @trace.size, depth: @stack.size, yields: @yields }, @trace)
+    on_opening(
+      Opening { at: @trace.size, depth: @stack.size, yields: @yields, last_ruling },
+      @trace,
+    )
     injected = @script.injected.get(@next_injected) else return
     if injected.at != @trace.size { return }
     @next_injected += 1
-    @call(edit state, injected.operation, on_opening)
+    last_ruling = injected.ruling else @ruling(injected.operation)
+    @call(edit state, injected.operation, last_ruling, on_opening)
   }
 }

@@ -11,8 +11,8 @@ import ./search { LeftOver }
 pub data NestedCall<C: Component> { depth: Size, callback: C.Callback, operation: C.Operation }
 
 // An injection that fails, with as few calls as its pair allows. The last of `calls` is the one
-// that fails: the run passes without it. `expected` is empty if there's no single trace that was
-// due.
+// that fails: either the run passes without it, or it was itself treated wrongly. `expected` is
+// empty if there's no single trace that was due.
 pub data Failure<C: Component> {
   fault: Fault,
   calls: List<NestedCall<C>>,

@@ -1,0 +1,89 @@
+// Decides whether an injection's last call is to blame for its failure.
+//
+// If the run passes without that call, it is. Otherwise an earlier call has taken the blame for the
+// run, and the last one is judged on its own. The run is played again with just that call held back
+// by the player, so that the earlier calls do the same harm in both, and any difference is its own.
+
+part of judge
+
+// Returns what the script's last call is to blame for, if anything.
+pub fn Judge.blame(self, script: Script<C>, run: Examined<C>, fails_without_it: Bool) -> Finding<C>?
+    fails Canceled {
+  finding = try run.finding
+  if not fails_without_it { return finding }
+
+  // Orderings are only compared once every call is known to have been treated properly.
+  if finding.fault == :no_ordering { return none }
+  @judge_last_call(script, run)
+}
+
+fn Judge.judge_last_call(self, script: Script<C>, run: Examined<C>) -> Finding<C>? {
+  at = script.injected[script.injected.size - 1].at
+  reply = reply_to(run.outcome.trace(), at)
+  if @due_ruling(script, run.outcome.trace(), at) is some(ruling) {
+    if ruling != :allow { return @compare_held_back(script, run.outcome, ruling) }
+    if reply is not some(:refused | :deferred) { return none }
+    return Finding { fault: :not_allowed, trace: run.outcome.trace() }
+  }
+
+  // With no ruling to go by, the call is held to the component's own reply.
+  if reply is some(:refused) { return @compare_held_back(script, run.outcome, :refuse) }
+  if reply is not some(:deferred) { return none }
+  opening =
+    run.openings.first_where(opening => opening.at == at) else panic("a call has an opening")
+  var finding: Finding<C>? = none
+  for level in reverse 0..opening.depth {
+    finding = try @compare_held_back(script, run.outcome, :defer(level))
+  }
+
+  finding
+}
+
+// Returns the policy's ruling on the call that's event number `at`. There's none if the trace has
+// parted from the policy's before then, since a sound component would never have got that call.
+fn Judge.due_ruling(self, script: Script<C>, trace: [Event<C>], at: Size) -> Ruling? {
+  (ideal, openings) = contain(@start, script, @policy, @limits)
+  if ideal.trace().first_items(at + 1) != trace.first_items(at + 1) { return none }
+
+  // A call that's held back takes two events, and its callback then has another opening.
+  openings.first_where(opening => opening.at == at + 2)?.last_ruling else Ruling.allow
+}
+
+// Compares a run with one in which the player applies `ruling` to the last call.
+fn Judge.compare_held_back(
+  self,
+  take script: Script<C>,
+  actual: Outcome<C>,
+  ruling: Ruling,
+) -> Finding<C>? {
+  edit last = script.injected[script.injected.size - 1]
+  last.ruling = ruling
+  returned_at = last.at + 1
+  (expected, _) = contain(@start, script, none, @limits)
+  match (actual, expected) {
+    (:finished(run), :finished(due)) => return @compare_runs(run, due)
+
+    // Two slow runs needn't get equally far.
+    (:stopped(:out_of_time, trace), :stopped(:out_of_time, due)) => {
+      reached = max(min(trace.size, due.size), returned_at + 1)
+      if trace.first_items(reached) == due.first_items(reached) { return none }
+    }
+    else => if actual.trace() == expected.trace() { return none }
+  }
+
+  mismatch(actual.trace(), expected.trace())
+}
+
+// Returns the reply to the call that's event number `at`, or none if it never returned.
+fn reply_to<C: Component>(trace: [Event<C>], at: Size) -> Reply<C.Answer>? {
+  var depth = 0
+  for position, event in trace {
+    if position < at { continue }
+    if event is :called(_) { depth += 1 }
+    :returned(reply, _) = event else continue
+    depth -= 1
+    if depth == 0 { return reply }
+  }
+
+  none
+}
