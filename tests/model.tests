@@ -24,24 +24,57 @@ data Record {
   was_deferred: Bool,
 }
 
-// A component that keeps any design's policy, and logs the calls that it carries out.
+// Ways to get a refusal or a deferral wrong.
+type Slip =
+  | changes_the_value
+  | yields
+  | lets_it_in
+  | swaps_the_treatments
+  | queues_it_once_more
+  | drops_it
+  | waits_too_little
+  | jumps_the_queue
+
+// The slip is made on this operation, when it's held back at this depth or deeper.
+data Flaw { slip: Slip, op: Op, depth: Small }
+
+// A component that keeps any design's policy, unless it has a flaw, and logs the calls that it
+// carries out.
 data Machine {
   design: Design,
+  flaw: Flaw? = none,
   value: Int = 1,
   paused: List<(Op, Int)> = [],
   queues: [List<Op>; 5] = [[], [], [], [], []],
   time: Int = 0,
   log: List<Record> = [],
+  // What the policy said of the latest call to arrive, and whether the flaw came into it.
+  last_treatments: List<Treatment> = [],
+  last_slip: Slip? = none,
+  // Whether that call was queued ahead of an earlier one, which was yielding on its way there.
+  last_overtook: Bool = false,
+  calls_on_their_way: Int = 0,
 }
 
 Machine is Component {
   fn run(edit self, operation: Op, yield: fn(edit Machine, Int)) -> Reply<Int> {
     treatments =
       @paused.map(((running, callback)) => treatment(running, callback, operation, @design))
-    if treatments.has(:refuse) { return :refused }
-    if treatments.find(:defer) is some(level) {
-      @queues[level].push(operation)
-      return :deferred
+    (@last_treatments, @last_slip, @last_overtook) = (treatments, none, false)
+    if treatments.find_where(one => one != :allow) is some(level) {
+      if @flaw is some(flaw) and flaw.op == operation and flaw.depth <= @paused.size {
+        @last_slip = flaw.slip
+      }
+
+      (slip, should_refuse) = (@last_slip, treatments.has(:refuse))
+      @last_overtook = not should_refuse and @calls_on_their_way > 0
+      if slip == :yields {
+        @calls_on_their_way += 1
+        @call_out(operation, yield)
+        @calls_on_their_way -= 1
+      }
+
+      if slip != :lets_it_in { return @hold_back(operation, should_refuse, level, slip) }
     }
 
     answer = @execute(operation, false, yield)
@@ -54,6 +87,32 @@ Machine is Component {
   }
 
   fn observe(self) -> Int { @value }
+}
+
+fn Machine.hold_back(
+  edit self,
+  op: Op,
+  should_refuse: Bool,
+  level: Int,
+  slip: Slip?,
+) -> Reply<Int> {
+  if slip == :changes_the_value { @value = (@value + 1) % 5 }
+  if slip == :queues_it_once_more { @queues[level].push(op) }
+  if should_refuse != (slip == :swaps_the_treatments) { return :refused }
+  match slip {
+    some(:drops_it) => {}
+    some(:waits_too_little) => @queues[@paused.size - 1].push(op)
+    some(:jumps_the_queue) => @queues[level].insert(0, op)
+    else => @queues[level].push(op)
+  }
+
+  :deferred
+}
+
+fn Machine.call_out(edit self, op: Op, yield: fn(edit Machine, Int)) {
+  @paused.push((op, @value))
+  yield(edit self, @value)
+  _ = @paused.pop()
 }
 
 fn Machine.execute(edit self, op: Op, was_deferred: Bool, yield: fn(edit Machine, Int)) -> Int {
@@ -72,9 +131,7 @@ fn Machine.execute(edit self, op: Op, was_deferred: Bool, yield: fn(edit Machine
       :call_out_if_odd if @value % 2 == 0 => {}
       :call_out | :call_out_if_odd => {
         callbacks.push(@value)
-        @paused.push((op, @value))
-        yield(edit self, @value)
-        _ = @paused.pop()
+        @call_out(op, yield)
       }
     }
   }
@@ -84,19 +141,36 @@ fn Machine.execute(edit self, op: Op, was_deferred: Bool, yield: fn(edit Machine
   register
 }
 
+type Sight = call(Op) | callback(Int, Int) | reply(Reply<Int>, Int)
+
 // At each opportunity, outside code takes the next choice: make a call, or return if it's none.
-type Outside { choices: List<Op?>, depths: List<Int> = [] }
+// The last choice is a call, and `spares_the_last` takes the machine's flaw away for that one.
+type Outside {
+  choices: List<Op?>,
+  spares_the_last: Bool = false,
+  depths: List<Int> = [],
+  seen: List<Sight> = [],
+  seen_before_the_last: List<Sight> = [],
+}
 
 fn Outside.call(edit self, edit machine: Machine, op: Op, depth: Int) {
-  _ = machine.run(
-    op,
-    (edit inner, _) => loop {
+  if @depths.size == @choices.size {
+    @seen_before_the_last = @seen
+    if @spares_the_last { machine.flaw = none }
+  }
+
+  @seen.push(:call(op))
+  reply = machine.run(op, (edit inner, callback) => {
+    @seen.push(:callback(callback, inner.value))
+    loop {
       @depths.push(depth + 1)
       if @depths.size > @choices.size { return }
       choice = @choices[@depths.size - 1] else return
       @call(edit inner, choice, depth + 1)
-    },
-  )
+    }
+  })
+
+  @seen.push(:reply(reply, machine.value))
 }
 
 fn permutations(records: [Record]) -> List<List<Record>> {
@@ -126,24 +200,53 @@ fn explains(order: [Record], actual: Machine, orderings: Orderings) -> Bool {
 
 type Model {
   design: Design,
+  flaw: Flaw? = none,
   depth: Int,
   calls: Int,
   orderings: Orderings,
   tried: Map<(Op, Op), Int> = Map(),
+  // For each pair, the fewest calls in an injection that has to be reported, and in one that may
+  // be.
   fewest_failing_calls: Map<(Op, Op), Int> = Map(),
+  fewest_suspect_calls: Map<(Op, Op), Int> = Map(),
   left_over: LeftOver = LeftOver {},
 }
 
-fn Model.visit(edit self, outer: Op, choices: [Op?], passed_before: Bool) {
-  var machine = Machine { design: @design }, outside = Outside { choices }
+fn Model.play(self, outer: Op, take outside: Outside, flaw: Flaw?) -> (Machine, Outside) {
+  var machine = Machine { design: @design, flaw }
   outside.call(edit machine, outer, 0)
-  passes = permutations(machine.log).any(order => explains(order, machine, @orderings))
+  (machine, outside)
+}
+
+fn keep_fewest(edit fewest_calls: Map<(Op, Op), Int>, pair: (Op, Op), calls: Int) {
+  edit fewest = fewest_calls.get_or_insert(pair, calls)
+  fewest = min(fewest, calls)
+}
+
+fn Model.visit(edit self, outer: Op, choices: [Op?], passed_before: Bool) {
+  (machine, outside) = @play(outer, Outside { choices }, @flaw)
+  (sound, due) = @play(outer, Outside { choices }, none)
+  keeps_policy = outside.seen == due.seen
+  passes = keeps_policy and permutations(sound.log).any(order => explains(order, sound, @orderings))
   calls = choices.count(choice => choice is not none)
   if choices.last() is some(some(attempt)) {
     @tried.increment((outer, attempt))
-    if passed_before and not passes {
-      edit fewest = @fewest_failing_calls.get_or_insert((outer, attempt), calls)
-      fewest = min(fewest, calls)
+    (_, spared) = @play(outer, Outside { choices, spares_the_last: true }, @flaw)
+    slip_shows = not keeps_policy and outside.seen != spared.seen
+
+    // Once an earlier slip has shown, NOTES.md only holds a call to its own reply.
+    is_on_course = outside.seen_before_the_last == due.seen_before_the_last
+    has_wrong_reply = machine.last_slip is some(:lets_it_in | :swaps_the_treatments)
+
+    // An earlier slip may also have put another operation in charge, with nothing to show for it.
+    is_disguised = is_on_course and machine.last_treatments != sound.last_treatments
+    is_certain = not is_disguised and (is_on_course or not has_wrong_reply)
+    if (passed_before and not passes) or (slip_shows and is_certain) {
+      keep_fewest(edit @fewest_failing_calls, (outer, attempt), calls)
+    }
+
+    if not passes and (passed_before or slip_shows or is_disguised or machine.last_overtook) {
+      keep_fewest(edit @fewest_suspect_calls, (outer, attempt), calls)
     }
   }
 
@@ -165,8 +268,8 @@ fn Model.visit(edit self, outer: Op, choices: [Op?], passed_before: Bool) {
 
 const ops: List<Op> = [0, 1]
 
-fn check(design: Design, options: Options) -> reentry.Report<Machine> {
-  reentry.check(Machine { design }, ops, ops, treatment(_, _, _, design), options)
+fn check(design: Design, options: Options, flaw: Flaw? = none) -> reentry.Report<Machine> {
+  reentry.check(Machine { design, flaw }, ops, ops, treatment(_, _, _, design), options)
 }
 
 test "counts and verdicts match the model" (
@@ -190,6 +293,54 @@ test "counts and verdicts match the model" (
       expect failure.fault == :no_ordering and failure.calls.last()?.operation == pair.attempt
     }
   }
+}
+
+fn expect_blame_as_in_model(design: Design, flaw: Flaw, calls: Small) {
+  var model = Model { design, flaw, depth: calls, calls, orderings: :linearizable }
+  for outer in ops { model.visit(outer, [], true) }
+
+  report = check(design, Options { depth: calls, budget: 1_000_000 }, flaw)
+  expect report.left_over == model.left_over
+  for pair in report.pairs() {
+    key = (pair.outer, pair.attempt)
+    expect pair.tried == (model.tried.get(key) else 0)
+
+    // A pair that's safe counts as needing more calls than there are.
+    reported = pair.failure?.calls.size else calls + 1
+    expect reported <= (model.fewest_failing_calls.get(key) else calls + 1)
+    expect reported >= (model.fewest_suspect_calls.get(key) else calls + 1)
+  }
+}
+
+test "a broken refusal or deferral is reported wherever it shows, and no other call is blamed" (
+  design: Design,
+  flaw: Flaw,
+  calls: Small,
+) {
+  expect_blame_as_in_model(design, flaw, calls)
+}
+
+// Generated designs seldom put a slip inside a call that fails. Here a 1 inside a 0 always does,
+// since it loads a value that's half changed.
+test "the same goes for each slip under each policy, where an allowed call fails too" {
+  flaw = Flaw { slip: each(Slip.all), op: 0, depth: each(1, 2) }
+  (zero_in_zero, zero_in_one) = (each(Treatment.all), each(Treatment.all))
+  (one_in_zero, one_in_one) = (each(Treatment.all), each(Treatment.all))
+  design = Design {
+    bodies: [[:increment, :increment], [:load, :call_out]],
+    treatments: [
+      zero_in_zero,
+      one_in_zero,
+      zero_in_zero,
+      one_in_zero,
+      zero_in_one,
+      one_in_one,
+      zero_in_one,
+      one_in_one,
+    ],
+  }
+
+  expect_blame_as_in_model(design, flaw, 3)
 }
 
 test "a budget is spent in full, and never changes a verdict except to undecided" (
