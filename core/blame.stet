@@ -58,31 +58,34 @@ fn Judge.compare_held_back(
 ) -> Finding<C>? {
   edit last = script.injected[script.injected.size - 1]
   last.ruling = ruling
-  returned_at = last.at + 1
+  through_reply = last.at + 2
   (expected, _) = contain(@start, script, none, @limits)
-  match (actual, expected) {
-    (:finished(run), :finished(due)) => return @compare_runs(run, due)
-
-    // Two slow runs needn't get equally far.
-    (:stopped(:out_of_time, trace), :stopped(:out_of_time, due)) => {
-      reached = max(min(trace.size, due.size), returned_at + 1)
-      if trace.first_items(reached) == due.first_items(reached) { return none }
+  if (actual, expected) is (:finished(run), :finished(due)) {
+    // If the component turns the player's call away too, the two runs could lose it alike.
+    if due.calls.any(timed => timed.span.was_deferred and timed.call.reply is not :done(_)) {
+      return Finding { fault: :bad_deferral, trace: run.trace }
     }
-    else => if actual.trace() == expected.trace() { return none }
+
+    return @compare_runs(run, due)
   }
 
+  if are_alike(actual, expected, through_reply) { return none }
   mismatch(actual.trace(), expected.trace())
 }
 
-// Returns the reply to the call that's event number `at`, or none if it never returned.
+// Whether two runs, of which at least one was stopped, went the same way. Two that ran out of time
+// needn't get equally far, as long as both have the first `needed` events.
+fn are_alike<C: Component>(actual: Outcome<C>, expected: Outcome<C>, needed: Int) -> Bool {
+  (:stopped(:out_of_time, trace), :stopped(:out_of_time, due)) =
+    (actual, expected) else return actual.trace() == expected.trace()
+  reached = max(min(trace.size, due.size), needed)
+  trace.first_items(reached) == due.first_items(reached)
+}
+
+// Returns the reply to the last call, which is event number `at`, or none if it never returned.
 fn reply_to<C: Component>(trace: [Event<C>], at: Size) -> Reply<C.Answer>? {
-  var depth = 0
   for position, event in trace {
-    if position < at { continue }
-    if event is :called(_) { depth += 1 }
-    :returned(reply, _) = event else continue
-    depth -= 1
-    if depth == 0 { return reply }
+    if position > at and event is :returned(reply, _) { return reply }
   }
 
   none

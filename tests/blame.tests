@@ -8,8 +8,17 @@ type Op = open | peek | lock
 // What's wrong with a peek inside open.
 type PeekFlaw = sees_too_much | is_let_in | panics | spins | keeps_yielding
 
-// What's wrong with a lock inside peek. Anywhere else, it's treated properly.
-type LockFlaw = sound | adds_at_once | adds_later | runs | is_refused | is_lost | is_early | repeats
+// What's wrong with a lock once a peek has begun. Before that, it's treated properly.
+type LockFlaw =
+  | sound
+  | adds_at_once
+  | adds_later
+  | runs
+  | is_refused
+  | is_lost
+  | is_early
+  | repeats
+  | jams
 
 // `open` adds 1 on each side of a yield, `peek` yields and answers whether the count is odd, and
 // `lock` adds 10.
@@ -19,8 +28,9 @@ type Door {
   treatment: Treatment,
   count: Int = 0,
   is_opening: Bool = false,
-  peeks: Int = 0,
   locks_due: Int = 0,
+  has_peeked: Bool = false,
+  is_jammed: Bool = false,
 }
 
 Door is Component {
@@ -44,24 +54,24 @@ Door is Component {
 }
 
 fn Door.peek(edit self, yield: fn(edit Door, Text)) -> Bool {
-  @peeks += 1
+  @has_peeked = true
   yield(edit self, "peeking")
-  @peeks -= 1
   if @lock_flaw == :is_early { @drain() }
   if @is_opening and @peek_flaw == :panics { panic("the door is half open") }
-  while @is_opening and @peek_flaw == :spins { @peeks = (@peeks + 1) % 7 }
+  while @is_opening and @peek_flaw == :spins { @is_jammed = not @is_jammed }
   while @is_opening and @peek_flaw == :keeps_yielding { yield(edit self, "waiting") }
   @count % 2 == 1
 }
 
 fn Door.lock(edit self) -> Reply<Bool> {
-  flaw: LockFlaw = if @peeks > 0 { @lock_flaw } else { :sound }
-  if flaw == :is_refused { return :refused }
+  flaw: LockFlaw = if @is_opening and @has_peeked { @lock_flaw } else { :sound }
+  if flaw == :is_refused or (@is_jammed and not @is_opening) { return :refused }
   if not @is_opening or @treatment == :allow or flaw == :runs {
     @count += 10
     return :done(false)
   }
 
+  if flaw == :jams { @is_jammed = true }
   if flaw == :adds_at_once { @count += 100 }
   if flaw is :adds_later | :repeats { @locks_due += 1 }
   if @treatment == :refuse { return :refused }
@@ -102,9 +112,10 @@ test "a deferred call that changes the state at once is reported, however the ru
   expect lock_fault(each(PeekFlaw.all), :defer, :adds_at_once) == :bad_deferral
 }
 
-test "an effect that's late, lost or repeated is reported in a failing run that finishes" {
+test "an effect that's late, hidden, lost or repeated is reported in a failing run that finishes" {
   peek_flaw = each(PeekFlaw.sees_too_much, :is_let_in)
   expect lock_fault(peek_flaw, :refuse, :adds_later) == :bad_refusal
+  expect lock_fault(peek_flaw, :refuse, :jams) == :bad_refusal
   expect lock_fault(peek_flaw, :defer, :is_lost) == :bad_deferral
   expect lock_fault(peek_flaw, :defer, :repeats) == :bad_deferral
 }
