@@ -52,14 +52,15 @@ fn Judge.due_ruling(self, script: Script<C>, trace: [Event<C>], at: Size) -> Rul
 // Compares a run with one in which the player applies `ruling` to the last call.
 fn Judge.compare_held_back(
   self,
-  take script: Script<C>,
+  script: Script<C>,
   actual: Outcome<C>,
   ruling: Ruling,
 ) -> Finding<C>? {
-  edit last = script.injected[script.injected.size - 1]
+  var held_back = copy script
+  edit last = held_back.injected[script.injected.size - 1]
   last.ruling = ruling
   through_reply = last.at + 2
-  (expected, _) = contain(@start, script, none, @limits)
+  (expected, _) = contain(@start, held_back, none, @limits)
   if (actual, expected) is (:finished(run), :finished(due)) {
     // If the component turns the player's call away too, the two runs could lose it alike.
     if due.calls.any(timed => timed.span.was_deferred and timed.call.reply is not :done(_)) {

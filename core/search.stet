@@ -22,30 +22,82 @@ pub fn LeftOver.total(self) -> Int { @over_depth + @over_calls + @over_budget }
 
 type Injection { parent: Size, at: Size, attempt: Size }
 
+// A run in full, which the code keeps only as a link to its parent.
+pub spec data Route { outer: Int, steps: List<Step> }
+
+pub spec fn Route.then(self, at: Size, attempt: Size) -> Route {
+  Route { outer: @outer, steps: @steps + [Step { at, attempt }] }
+}
+
+pub spec type Limit = depth | calls | budget
+
+// The option that decides whether a run is extended at one of its openings, so that it's `:budget`
+// for one that's within the other two. It's none if the run already has a call there or later.
+pub spec fn Route.limit(self, opening: Opening, bounds: Bounds) -> Limit? {
+  if @steps.any(step => step.at >= opening.at) { return none }
+  if opening.depth > bounds.depth { return :depth }
+  if @steps.size >= bounds.calls { :calls } else { :budget }
+}
+
+pub spec fn Route.count(self, openings: [Opening], bounds: Bounds, limit: Limit) -> Int {
+  openings.count(opening => @limit(opening, bounds) == limit)
+}
+
+pub spec fn Plan.route(self) -> Route { Route { outer: @outer, steps: @steps } }
+
 pub type Search {
-  bounds: Bounds,
-  outer_count: Size,
-  attempt_count: Size,
+  pub readonly bounds: Bounds,
+  pub readonly outer_count: Size,
+  pub readonly attempt_count: Size,
   accepted: List<Injection> = [],
-  current_run: Size = 0,
+  pub readonly current_run: Size = 0,
   pub readonly left_over: LeftOver = LeftOver {},
+  // The runs that have been made or queued, by number.
+  pub readonly routes: ProofOnly<List<Route>>,
 }
   // The budget is never exceeded, and nothing is turned away for it until it's used up.
   claim @accepted.size <= @bounds.budget
   claim @left_over.over_budget == 0 or @accepted.size == @bounds.budget
-  // No injection is accepted twice.
+  // No run is queued twice.
+  claim are_distinct(@routes)
   claim are_distinct(@accepted)
-  claim every injection in @accepted { injection.parent < @current_run }
+  // The links agree with the routes.
+  claim @current_run <= @routes.size == @outer_count + @accepted.size
+  claim every run in 0..@outer_count { @routes[run].outer == run and @routes[run].steps.is_empty() }
+  claim every i, injection in @accepted {
+    injection.parent < @current_run
+      and injection.parent < @outer_count + i
+      and @routes[@outer_count + i]
+        == @routes[injection.parent].then(injection.at, injection.attempt)
+  }
+  claim every route in @routes {
+    0 <= route.outer < @outer_count and route.steps.all(step => step.attempt < @attempt_count)
+  }
 
 pub fn Search.new(bounds: Bounds, outer_count: Size, attempt_count: Size) -> Search {
-  Search { bounds, outer_count, attempt_count }
+  routes: ProofOnly<List<Route>> =
+    proof_only(range_list(0, outer_count).map(outer => Route { outer, steps: [] }))
+  Search { bounds, outer_count, attempt_count, routes }
 }
 
 // Returns the run to make now, or none once they've all been made.
 pub fn Search.current(self) -> Plan? {
+  claim (result is none) == (@current_run == @routes.size)
+  claim if result is some(plan) {
+    plan.route() == @routes[@current_run] and (plan.parent is none) == plan.steps.is_empty()
+  }
+
+  claim if result?.parent is some(parent) {
+    spec last = @routes[@current_run].steps[@routes[@current_run].steps.size - 1]
+    parent < @current_run and @routes[@current_run] == @routes[parent].then(last.at, last.attempt)
+  }
+
   if @current_run >= @outer_count + @accepted.size { return none }
   var steps = List<Step>(), run = @current_run
   while @injection_of(run) is some(injection) {
+    invariant run <= @current_run and @routes[run].outer == @routes[@current_run].outer
+    invariant @routes[run].steps + steps.reversed() == @routes[@current_run].steps
+
     steps.push(Step { at: injection.at, attempt: injection.attempt })
     run = injection.parent
   }
@@ -58,61 +110,110 @@ fn Search.injection_of(self, run: Size) -> Injection? { @accepted.get(run - @out
 
 // Moves on from the current run, which followed `plan` and reached `openings`.
 pub fn Search.advance(edit self, plan: Plan, openings: [Opening]) {
-  later = openings.filter(opening => plan.steps.all(step => step.at < opening.at))
-  @extend(later, plan.steps.size + 1)
-}
-
-// Accepts or counts the injection of each attempt at each opening of the current run. Each would
-// have `calls` calls in all.
-fn Search.extend(edit self, openings: [Opening], calls: Int) {
   require every i in 1..openings.size { openings[i - 1].at < openings[i].at }
+  proved require @current_run < @routes.size and plan.route() == @routes[@current_run]
 
-  // Each is either accepted or counted.
-  claim @found() == (old self).found() + openings.size * @attempt_count
+  spec route = plan.route()
 
-  // While there's budget, each that's within the bounds is accepted.
-  claim if @left_over.over_budget == 0 and calls <= @bounds.calls {
-    @accepted.size == old @accepted.size + within_depth(openings, @bounds) * @attempt_count
+  // Nothing that was queued is lost.
+  claim @current_run == old @current_run + 1 and (old @routes).is_prefix_of(@routes)
+
+  // Unless the budget turns one away, each attempt is queued at each opening within the bounds.
+  claim @left_over.over_budget > old @left_over.over_budget or @has_queued(route, openings)
+
+  // Nothing else is queued.
+  claim every run in old @routes.size..@routes.size { @can_follow(route, openings, @routes[run]) }
+
+  // Each that isn't queued is counted, once.
+  claim @left_over.over_budget >= old @left_over.over_budget
+  claim every limit: Limit {
+    @found(limit)
+      == (old self).found(limit) + route.count(openings, @bounds, limit) * @attempt_count
   }
 
+  spec start = self
   parent = @current_run
   @current_run += 1
-  for opening in openings {
-    spec before = self
-    for attempt in 0..@attempt_count {
-      invariant every injection in @accepted {
-        (injection.parent, injection.at, injection.attempt) < (parent, opening.at, attempt)
-      }
+  for done, opening in openings {
+    invariant start.routes.is_prefix_of(@routes)
+    invariant every injection in @accepted {
+      injection.parent < parent or (done > 0 and injection.at <= openings[done - 1].at)
+    }
 
-      invariant @found() == before.found() + attempt
-      invariant if @left_over.over_budget == 0 and calls <= @bounds.calls {
-        @accepted.size
-          == before.accepted.size + if opening.depth <= @bounds.depth { attempt } else { 0 }
-      }
+    invariant @left_over.over_budget >= start.left_over.over_budget
+    invariant @left_over.over_budget > start.left_over.over_budget
+      or @has_queued(route, openings[..done])
+    invariant every run in start.routes.size..@routes.size {
+      @can_follow(route, openings, @routes[run])
+    }
 
-      if opening.depth > @bounds.depth {
-        @left_over.over_depth += 1
-      } else if calls > @bounds.calls {
-        @left_over.over_calls += 1
-      } else if @accepted.size == @bounds.budget {
-        @left_over.over_budget += 1
-      } else {
-        @accepted.push(Injection { parent, at: opening.at, attempt })
-      }
+    invariant every limit: Limit {
+      @found(limit)
+        == start.found(limit) + route.count(openings[..done], @bounds, limit) * @attempt_count
+    }
+
+    if plan.steps.any(step => step.at >= opening.at) { continue }
+    if opening.depth > @bounds.depth {
+      @left_over.over_depth += @attempt_count
+    } else if plan.steps.size >= @bounds.calls {
+      @left_over.over_calls += @attempt_count
+    } else {
+      @offer(parent, opening.at)
     }
   }
 }
 
-spec fn Search.found(self) -> Int {
-  @accepted.size + @left_over.over_depth + @left_over.over_calls + @left_over.over_budget
+// Queues each attempt as event number `at` of the parent run, or counts it as over the budget.
+fn Search.offer(edit self, parent: Size, at: Size) {
+  proved require parent < @current_run
+  proved require every injection in @accepted { (injection.parent, injection.at) < (parent, at) }
+
+  claim (old @routes).is_prefix_of(@routes) and (old @accepted).is_prefix_of(@accepted)
+  claim @routes.size - old @routes.size <= @attempt_count
+  claim @left_over.over_budget
+    == old @left_over.over_budget + @attempt_count - (@routes.size - old @routes.size)
+  claim @left_over.over_depth == old @left_over.over_depth
+  claim @left_over.over_calls == old @left_over.over_calls
+  claim every attempt in 0..@routes.size - old @routes.size {
+    @accepted[old @accepted.size + attempt] == Injection { parent, at, attempt }
+  }
+
+  room = min(@attempt_count, @bounds.budget - @accepted.size)
+  for attempt in 0..room {
+    @accepted.push(Injection { parent, at, attempt })
+    @routes = proof_only(@routes + [@routes[parent].then(at, attempt)])
+  }
+
+  @left_over.over_budget += @attempt_count - room
 }
 
-spec fn within_depth(openings: [Opening], bounds: Bounds) -> Int {
-  openings.count(opening => opening.depth <= bounds.depth)
+// Whether each injection that the bounds let a run lead on to has been queued.
+pub spec fn Search.has_queued(self, route: Route, openings: [Opening]) -> Bool {
+  every opening in openings {
+    if route.limit(opening, @bounds) == :budget {
+      every attempt in 0..@attempt_count { @routes.has(route.then(opening.at, attempt)) }
+    }
+  }
 }
 
-spec fn are_distinct(injections: [Injection]) -> Bool {
-  every j in 0..injections.size {
-    every i in 0..j { injections[i] != injections[j] }
+// Whether `next` is one of those.
+pub spec fn Search.can_follow(self, route: Route, openings: [Opening], next: Route) -> Bool {
+  any opening in openings {
+    route.limit(opening, @bounds) == :budget
+      and any attempt in 0..@attempt_count { next == route.then(opening.at, attempt) }
+  }
+}
+
+pub spec fn Search.found(self, limit: Limit) -> Int {
+  match limit {
+    :depth => @left_over.over_depth
+    :calls => @left_over.over_calls
+    :budget => @left_over.over_budget + @routes.size - @outer_count
+  }
+}
+
+spec fn are_distinct<T: Exact>(items: [T]) -> Bool {
+  every j in 0..items.size {
+    every i in 0..j { not identical(items[i], items[j]) }
   }
 }
