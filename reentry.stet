@@ -70,7 +70,7 @@ pub fn check<C: Component>(
       calls: options.calls else options.depth,
       budget: options.budget,
     },
-  )
+  ).report()
 }
 
 fn distinct<T: Copy + Owned + Equal>(items: [T]) -> List<T> {

@@ -9,6 +9,9 @@ part of judge
 // Returns what the script's last call is to blame for, if anything.
 pub fn Judge.blame(self, script: Script<C>, run: Examined<C>, fails_without_it: Bool) -> Finding<C>?
     fails Canceled {
+  claim if succeeds and run.finding is none { result is none }
+  claim if succeeds and not fails_without_it { identical(result, run.finding) }
+
   finding = try run.finding
   if not fails_without_it { return finding }
 

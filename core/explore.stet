@@ -2,10 +2,10 @@
 
 import ./component { Component }
 import ./contain { Canceled }
-import ./judge { Fault, Finding, Judge }
+import ./judge { Examined, Fault, Finding, Judge }
 import ./play { Injected, Script }
 import ./report { Failure, Pair, Report, nested_calls }
-import ./search { Bounds, Search }
+import ./search { Bounds, Limit, Plan, Route, Search }
 
 // An outer operation fails with no call injected, so there's nothing to compare an injection with.
 pub data FailsAlone { operation: Text, fault: Fault }
@@ -14,42 +14,137 @@ FailsAlone is Shown {
   fn text(self) -> Text { "{@operation} fails with no nested call: {@fault}" }
 }
 
-pub fn explore<C: Component>(
-  judge: Judge<C>,
-  outers: [C.Operation],
-  attempts: [C.Operation],
-  bounds: Bounds,
-) -> Report<C> fails FailsAlone | Canceled {
-  var search = Search(bounds, outers.size, attempts.size), has_failed = List<Bool>()
-  var rows = outers.map(outer => attempts.map(attempt => Pair<C> { outer, attempt }))
-  while search.current() is some(plan) {
-    injected =
-      plan.steps.map(step => Injected<C> { at: step.at, operation: attempts[step.attempt] })
-    script = Script<C> { outer: outers[plan.outer], injected }
-    run = judge.examine(script)
-    has_failed.push(run.finding is not none)
+// A run that was made, and the route that it followed.
+pub spec data Made<C: Component> { route: Route, run: Examined<C> }
 
-    if plan.parent is some(parent) {
-      edit pair = rows[plan.outer][plan.steps[plan.steps.size - 1].attempt]
-      pair.tried += 1
-
-      if pair.failure is none and judge.blame(script, run, has_failed[parent]) is some(found) {
-        pair.failure = failure_of(script, found)
-      }
-    } else if run.finding is some(found) {
-      fail FailsAlone { operation: "{script.outer}", fault: found.fault }
+// A check that's under way. `rows` has a row for each outer operation, and a pair for each attempt.
+pub type Exploration<C: Component> {
+  pub readonly outers: List<C.Operation>,
+  pub readonly attempts: List<C.Operation>,
+  pub readonly search: Search,
+  pub readonly rows: List<List<Pair<C>>>,
+  has_failed: List<Bool> = [],
+  pub readonly runs: ProofOnly<List<Made<C>>> = proof_only([]),
+}
+  claim @search.outer_count == @outers.size == @rows.size
+    and @search.attempt_count == @attempts.size
+  claim every row in @rows { row.size == @attempts.size }
+  claim every outer, row in @rows {
+    every attempt, pair in row {
+      identical(pair.outer, @outers[outer]) and identical(pair.attempt, @attempts[attempt])
     }
-
-    over_budget = search.left_over.over_budget
-    search.advance(plan, run.openings)
-
-    // An injection that isn't tried could have led on to any attempt.
-    if search.left_over.over_budget > over_budget {
-      for edit pair in rows[plan.outer] { pair.is_cut_short = true }
+  }
+  // The runs that were made are those that were queued, in order.
+  claim @runs.size == @has_failed.size == @search.current_run
+  claim every number, made in @runs {
+    made.route == @search.routes[number]
+      and follows(made.run.script, made.route, @outers, @attempts)
+      and @has_failed[number] == (made.run.finding is not none)
+  }
+  // Each injection that a run leads on to within the bounds is queued, or else all the pairs of its
+  // outer operation are cut short.
+  claim every made in @runs {
+    @search.has_queued(made.route, made.run.openings)
+      or @rows[made.route.outer].all(pair => pair.is_cut_short)
+  }
+  // Nothing else is queued, and no pair is cut short until the budget has turned an injection away.
+  claim every number in @outers.size..@search.routes.size {
+    any made in @runs {
+      @search.can_follow(made.route, made.run.openings, @search.routes[number])
+    }
+  }
+  claim @search.left_over.over_budget > 0
+    or @rows.all(row => row.all(pair => not pair.is_cut_short))
+  // Each injection that a run leads on to is queued or counted as left over, once.
+  claim every limit: Limit {
+    @search.found(limit)
+      == @runs.sum(made => made.route.count(made.run.openings, @search.bounds, limit))
+        * @attempts.size
+  }
+  // Each pair counts its own injections.
+  claim every outer, row in @rows {
+    every attempt, pair in row {
+      pair.tried == @runs.count(made => is_of(made.route, outer, attempt))
+    }
+  }
+  claim @rows.sum(row => row.sum(pair => pair.tried)) == max(@runs.size - @outers.size, 0)
+  // A pair has a failure if its attempt made a passing run fail.
+  claim every made in @runs {
+    if made.run.finding is not none and made.route.steps.last() is some(last) {
+      @rows[made.route.outer][last.attempt].failure is not none or any parent in @runs {
+        parent.run.finding is not none and made.route == parent.route.then(last.at, last.attempt)
+      }
+    }
+  }
+  // No run fails unless its outer operation has a pair with a failure.
+  claim every made in @runs {
+    made.run.finding is none or @rows[made.route.outer].any(pair => pair.failure is not none)
+  }
+  // No pair has a failure unless one of its own injections failed.
+  claim every outer, row in @rows {
+    every attempt, pair in row {
+      pair.failure is none or any made in @runs {
+        is_of(made.route, outer, attempt) and made.run.finding is not none
+      }
     }
   }
 
-  Report { rows, left_over: search.left_over }
+pub fn explore<C: Component>(
+  judge: Judge<C>,
+  take outers: List<C.Operation>,
+  take attempts: List<C.Operation>,
+  bounds: Bounds,
+) -> Exploration<C> fails FailsAlone | Canceled {
+  claim if succeeds {
+    identical(result.outers, outers)
+      and identical(result.attempts, attempts)
+      and result.search.bounds == bounds
+  }
+
+  // Every run that's queued is made.
+  claim if succeeds { result.runs.size == result.search.routes.size }
+
+  var exploration = Exploration<C> {
+    search: Search(bounds, outers.size, attempts.size),
+    rows: outers.map(outer => attempts.map(attempt => Pair<C> { outer, attempt })),
+    outers,
+    attempts,
+  }
+
+  while exploration.search.current() is some(plan) { exploration.try_next(judge, plan) }
+  exploration
+}
+
+fn Exploration.try_next(edit self, judge: Judge<C>, plan: Plan) fails FailsAlone | Canceled {
+  proved require @search.current() == plan
+
+  injected = plan.steps.map(step => Injected<C> { at: step.at, operation: @attempts[step.attempt] })
+  script = Script<C> { outer: @outers[plan.outer], injected }
+  run = judge.examine(script)
+  if plan.parent is some(parent) {
+    edit pair = @rows[plan.outer][plan.steps[plan.steps.size - 1].attempt]
+    if pair.failure is none and judge.blame(script, run, @has_failed[parent]) is some(found) {
+      pair.failure = failure_of(script, found)
+    }
+
+    pair.tried += 1
+  } else if run.finding is some(found) {
+    fail FailsAlone { operation: "{script.outer}", fault: found.fault }
+  }
+
+  @has_failed.push(run.finding is not none)
+  @runs = proof_only(@runs + [Made { route: plan.route(), run }])
+  over_budget = @search.left_over.over_budget
+  @search.advance(plan, run.openings)
+
+  // An injection that isn't tried could have led on to any attempt.
+  if @search.left_over.over_budget > over_budget {
+    @rows[plan.outer] = @rows[plan.outer].map(pair => Pair { ..pair, is_cut_short: true })
+  }
+}
+
+pub fn Exploration.report(self) -> Report<C> {
+  Report { rows: @rows, left_over: @search.left_over }
 }
 
 fn failure_of<C: Component>(script: Script<C>, finding: Finding<C>) -> Failure<C> {
@@ -58,4 +153,27 @@ fn failure_of<C: Component>(script: Script<C>, finding: Finding<C>) -> Failure<C
   // A run that kept yielding would fill the report with what came after the call.
   trace = if finding.fault is :stopped(_) { lead_up } else { finding.trace[..] }
   Failure { fault: finding.fault, calls: nested_calls(lead_up), trace, expected: finding.expected }
+}
+
+// Whether a run is one of the injections of the pair with these indexes.
+pub spec fn is_of(route: Route, outer: Int, attempt: Int) -> Bool {
+  route.outer == outer and route.steps.last() is some(last) and last.attempt == attempt
+}
+
+// Whether a script has a route's calls, and leaves them all to the component.
+pub spec fn follows<C: Component>(
+  script: Script<C>,
+  route: Route,
+  outers: [C.Operation],
+  attempts: [C.Operation],
+) -> Bool {
+  0 <= route.outer < outers.size
+    and identical(script.outer, outers[route.outer])
+    and script.injected.size == route.steps.size
+    and every i, step in route.steps {
+      step.attempt < attempts.size
+        and script.injected[i].at == step.at
+        and identical(script.injected[i].operation, attempts[step.attempt])
+        and script.injected[i].ruling is none
+    }
 }

@@ -60,20 +60,24 @@ pub data Judge<C: Component> {
 type Difference<C: Component> { actual: List<Event<C>>, expected: List<Event<C>> }
 
 // How a script's run ended, the openings that it reached, and what's wrong with it, if anything.
-pub data Examined<C: Component> {
-  outcome: Outcome<C>,
-  openings: List<Opening>,
-  finding: Finding<C>?,
+// Other modules can't build one, so having one shows that the run was made.
+pub type Examined<C: Component> {
+  pub readonly script: ProofOnly<Script<C>>,
+  pub readonly outcome: Outcome<C>,
+  pub readonly openings: List<Opening>,
+  pub readonly finding: Finding<C>?,
 }
 
 pub fn Judge.examine(self, script: Script<C>) -> Examined<C> fails Canceled {
+  claim if succeeds { identical(result.script, script) }
+
   (outcome, openings) = contain(@start, script, none, @limits)
   finding = match outcome {
     :finished(actual) => @compare_with_policy(script, actual)
     :stopped(stop, trace) => Finding<C> { fault: :stopped(stop), trace }
   }
 
-  Examined { outcome, openings, finding }
+  Examined { script: proof_only(script), outcome, openings, finding }
 }
 
 fn Judge.compare_with_policy(self, script: Script<C>, actual: Run<C>) -> Finding<C>? {
