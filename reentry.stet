@@ -5,7 +5,7 @@ pub module
 
 import ./core/component
 import ./core/contain { RunLimits }
-import ./core/explore { explore }
+import ./core/explore { explore, has_no_repeats }
 import ./core/judge { Judge }
 import ./core/orderings
 import ./core/play
@@ -55,6 +55,23 @@ pub fn check<C: Component>(
   take policy: Policy<C>,
   options: Options = Options {},
 ) -> Report<C> fails FailsAlone | Canceled uses tasks {
+  // Every listed operation has a pair with every listed attempt.
+  claim if succeeds {
+    every outer in operations {
+      every attempt in attempts {
+        result.rows.any(
+          row => row.any(pair => is_same(pair.outer, outer) and is_same(pair.attempt, attempt))
+        )
+      }
+    }
+  }
+
+  // The budget is kept, and is all spent before anything is left over for it.
+  claim if succeeds { result.tried() <= options.budget }
+  claim if succeeds and result.left_over.over_budget > 0 {
+    result.tried() == options.budget and not result.is_safe()
+  }
+
   explore(
     Judge<C> {
       start,
@@ -74,7 +91,13 @@ pub fn check<C: Component>(
 }
 
 fn distinct<T: Copy + Owned + Equal>(items: [T]) -> List<T> {
+  claim has_no_repeats(result)
+  claim every item in items { result.any(kept => is_same(kept, item)) }
+
   var kept = List<T>()
   for item in items { kept.push_unique(item) }
   kept
 }
+
+// An operation that holds a NaN isn't equal to itself.
+spec fn is_same<T: Equal>(a: T, b: T) -> Bool { a == b or identical(a, b) }

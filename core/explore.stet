@@ -1,9 +1,11 @@
 // Has each injection that the search finds judged, and gathers the results by pair.
 
+part explore_laws
+
 import ./component { Component }
 import ./contain { Canceled }
 import ./judge { Examined, Fault, Finding, Judge }
-import ./play { Injected, Script }
+import ./play { Injected, Opening, Script }
 import ./report { Failure, Pair, Report, nested_calls }
 import ./search { Bounds, Limit, Plan, Route, Search }
 
@@ -34,6 +36,7 @@ pub type Exploration<C: Component> {
       identical(pair.outer, @outers[outer]) and identical(pair.attempt, @attempts[attempt])
     }
   }
+  claim has_no_repeats(@outers) and has_no_repeats(@attempts)
   // The runs that were made are those that were queued, in order.
   claim @runs.size == @has_failed.size == @search.current_run
   claim every number, made in @runs {
@@ -55,6 +58,7 @@ pub type Exploration<C: Component> {
   }
   claim @search.left_over.over_budget > 0
     or @rows.all(row => row.all(pair => not pair.is_cut_short))
+  claim @search.left_over.over_budget == 0 or @rows.any(row => row.any(pair => pair.is_cut_short))
   // Each injection that a run leads on to is queued or counted as left over, once.
   claim every limit: Limit {
     @search.found(limit)
@@ -95,6 +99,8 @@ pub fn explore<C: Component>(
   take attempts: List<C.Operation>,
   bounds: Bounds,
 ) -> Exploration<C> fails FailsAlone | Canceled {
+  proved require has_no_repeats(outers) and has_no_repeats(attempts)
+
   claim if succeeds {
     identical(result.outers, outers)
       and identical(result.attempts, attempts)
@@ -102,7 +108,7 @@ pub fn explore<C: Component>(
   }
 
   // Every run that's queued is made.
-  claim if succeeds { result.runs.size == result.search.routes.size }
+  claim if succeeds { result.is_finished() }
 
   var exploration = Exploration<C> {
     search: Search(bounds, outers.size, attempts.size),
@@ -176,4 +182,12 @@ pub spec fn follows<C: Component>(
         and identical(script.injected[i].operation, attempts[step.attempt])
         and script.injected[i].ruling is none
     }
+}
+
+pub spec fn Exploration.is_finished(self) -> Bool { @runs.size == @search.routes.size }
+
+pub spec fn has_no_repeats<T: Equal>(items: [T]) -> Bool {
+  every j in 0..items.size {
+    every i in 0..j { items[i] != items[j] }
+  }
 }

@@ -1,0 +1,83 @@
+// What follows from an exploration's claims, in terms of the scripts that were run.
+
+part of explore
+
+// No injection is tried twice.
+pub proof fn tries_nothing_twice<C: Component>(
+  exploration: Exploration<C>,
+  first: Int,
+  second: Int,
+) {
+  require 0 <= first < second < exploration.runs.size
+
+  spec a = exploration.runs[first].run.script
+  spec b = exploration.runs[second].run.script
+
+  claim not have_same_calls(a, b)
+}
+
+// Take any run, one of its openings that's within the bounds, and any attempt. That injection was
+// tried too, unless the budget ran out and none of the outer operation's pairs is called safe.
+pub proof fn misses_nothing<C: Component>(
+  exploration: Exploration<C>,
+  number: Int,
+  opening: Opening,
+  attempt: Size,
+) {
+  require exploration.is_finished()
+  require 0 <= number < exploration.runs.size and attempt < exploration.attempts.size
+
+  spec made = exploration.runs[number]
+  spec script = made.run.script
+  spec bounds = exploration.search.bounds
+
+  require made.run.openings.has(opening) and script.injected.all(call => call.at < opening.at)
+  require opening.depth <= bounds.depth and script.injected.size < bounds.calls
+  require exploration.search.left_over.over_budget == 0
+    or exploration.rows[made.route.outer].any(pair => pair.verdict() == :safe)
+
+  claim any next in exploration.runs {
+    adds_call(next.run.script, script, opening.at, exploration.attempts[attempt])
+  }
+
+  route = made.route.then(opening.at, attempt)
+  prove exploration.search.has_queued(made.route, made.run.openings)
+  prove made.route.limit(opening, bounds) == :budget
+  prove exploration.search.routes.has(route)
+  if exploration.search.routes.find(route) is some(later) {
+    next = exploration.runs[later].run.script
+    prove follows(next, route, exploration.outers, exploration.attempts)
+    prove adds_call(next, script, opening.at, exploration.attempts[attempt])
+  }
+}
+
+// If a report is called safe, every run passed, and the budget turned nothing away.
+pub proof fn a_safe_report_hides_nothing<C: Component>(exploration: Exploration<C>) {
+  require exploration.report().is_safe()
+
+  claim every made in exploration.runs { made.run.finding is none }
+  claim exploration.search.left_over.over_budget == 0
+}
+
+// If every run passed, no pair is called unsafe.
+pub proof fn passing_runs_are_not_blamed<C: Component>(exploration: Exploration<C>) {
+  require every made in exploration.runs { made.run.finding is none }
+
+  claim exploration.report().rows.all(row => row.all(pair => pair.verdict() != :unsafe))
+}
+
+spec fn have_same_calls<C: Component>(a: Script<C>, b: Script<C>) -> Bool {
+  a.outer == b.outer and a.injected.size == b.injected.size and every i, call in a.injected {
+    call.at == b.injected[i].at and call.operation == b.injected[i].operation
+  }
+}
+
+spec fn adds_call<C: Component>(
+  longer: Script<C>,
+  script: Script<C>,
+  at: Size,
+  operation: C.Operation,
+) -> Bool {
+  identical(longer.outer, script.outer)
+    and identical(longer.injected, script.injected + [Injected<C> { at, operation }])
+}
