@@ -12,17 +12,43 @@ pub fn Judge.blame(self, script: Script<C>, run: Examined<C>, fails_without_it: 
   claim if succeeds and run.finding is none { result is none }
   claim if succeeds and not fails_without_it { identical(result, run.finding) }
 
+  // A refused or deferred call that changes the observed state is blamed, whatever else is wrong.
+  claim if succeeds
+      and script.injected.last() is some(last)
+      and acts_though_held_back(run.outcome.trace(), last.at) {
+    result is not none
+  }
+
   finding = try run.finding
   if not fails_without_it { return finding }
 
   // Orderings are only compared once every call is known to have been treated properly.
   if finding.fault == :no_ordering { return none }
-  @judge_last_call(script, run)
+  at = script.injected[script.injected.size - 1].at
+  trace = run.outcome.trace()
+  if visible_effect(trace, at) is some(fault) { return Finding { fault, trace } }
+  @judge_last_call(script, run, at)
 }
 
-fn Judge.judge_last_call(self, script: Script<C>, run: Examined<C>) -> Finding<C>? {
-  at = script.injected[script.injected.size - 1].at
-  reply = reply_to(run.outcome.trace(), at)
+// Returns a fault if the last call, which is event number `at`, is refused or deferred, but yields
+// or changes the observed state first. That takes no other run to see.
+fn visible_effect<C: Component>(trace: [Event<C>], at: Size) -> Fault? {
+  claim if acts_though_held_back(trace, at) { result is not none }
+
+  (end, reply, view) = try return_of(trace, at)
+  if end == at + 1 and trace[at - 1] is :yielded(_, seen) | :returned(_, seen) and seen == view {
+    return none
+  }
+
+  match reply {
+    :done(_) => none
+    :deferred => :bad_deferral
+    :refused => :bad_refusal
+  }
+}
+
+fn Judge.judge_last_call(self, script: Script<C>, run: Examined<C>, at: Size) -> Finding<C>? {
+  reply = return_of(run.outcome.trace(), at).map(((_, own_reply, _)) => own_reply)
   if @due_ruling(script, run.outcome.trace(), at) is some(ruling) {
     if ruling != :allow { return @compare_held_back(script, run.outcome, ruling) }
     if reply is not some(:refused | :deferred) { return none }
@@ -86,10 +112,11 @@ fn are_alike<C: Component>(actual: Outcome<C>, expected: Outcome<C>, needed: Int
   trace.first_items(reached) == due.first_items(reached)
 }
 
-// Returns the reply to the last call, which is event number `at`, or none if it never returned.
-fn reply_to<C: Component>(trace: [Event<C>], at: Size) -> Reply<C.Answer>? {
-  for position, event in trace {
-    if position > at and event is :returned(reply, _) { return reply }
+// Returns the reply to the last call, which is event number `at`, with its own number and the state
+// after it. It's none if the call never returned.
+fn return_of<C: Component>(trace: [Event<C>], at: Size) -> (Int, Reply<C.Answer>, C.View)? {
+  for end, event in trace {
+    if end > at and event is :returned(reply, view) { return (end, reply, view) }
   }
 
   none

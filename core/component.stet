@@ -32,3 +32,28 @@ pub type Event<C: Component> =
   | called(C.Operation)
   | yielded(C.Callback, C.View)
   | returned(Reply<C.Answer>, C.View)
+
+// Whether each reply of `:refused` or `:deferred` comes straight after its call, and with the state
+// that was seen just before that.
+pub spec fn holds_back_cleanly<C: Component>(trace: [Event<C>]) -> Bool {
+  every at, event in trace {
+    if event is :returned(:refused | :deferred, view) {
+      at >= 2 and trace[at - 1] is :called(_) and shows(trace[at - 2], view)
+    }
+  }
+}
+
+// Whether the call that's event number `at` has no others inside it, and is refused or deferred,
+// but yields or changes the observed state first.
+pub spec fn acts_though_held_back<C: Component>(trace: [Event<C>], at: Int) -> Bool {
+  0 < at and any end in at + 1..trace.size {
+    trace[at + 1..end].all(event => event is :yielded(_, _))
+      and trace[end] is :returned(:refused | :deferred, view)
+      and (end > at + 1 or not shows(trace[at - 1], view))
+  }
+}
+
+// A view that holds a NaN isn't equal to itself.
+pub spec fn shows<C: Component>(event: Event<C>, view: C.View) -> Bool {
+  event is :yielded(_, seen) | :returned(_, seen) and (seen == view or identical(seen, view))
+}

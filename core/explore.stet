@@ -2,7 +2,7 @@
 
 part explore_laws
 
-import ./component { Component }
+import ./component { Component, acts_though_held_back }
 import ./contain { Canceled }
 import ./judge { Examined, Fault, Finding, Judge }
 import ./play { Injected, Opening, Script }
@@ -78,6 +78,13 @@ pub type Exploration<C: Component> {
       @rows[made.route.outer][last.attempt].failure is not none or any parent in @runs {
         parent.run.finding is not none and made.route == parent.route.then(last.at, last.attempt)
       }
+    }
+  }
+  // It also has one if its attempt was refused or deferred, but did something that shows.
+  claim every made in @runs {
+    if made.route.steps.last() is some(last)
+        and acts_though_held_back(made.run.outcome.trace(), last.at) {
+      @rows[made.route.outer][last.attempt].failure is not none
     }
   }
   // No run fails unless its outer operation has a pair with a failure.

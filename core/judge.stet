@@ -8,7 +8,7 @@
 
 part blame
 
-import ./component { Component, Event, Reply }
+import ./component { Component, Event, Reply, acts_though_held_back, holds_back_cleanly }
 import ./contain { Canceled, Outcome, RunLimits, Stop, call_alone, contain }
 import ./orderings { Orderings, can_order }
 import ./play { Opening, Policy, Run, Script }
@@ -67,6 +67,11 @@ pub type Examined<C: Component> {
   pub readonly openings: List<Opening>,
   pub readonly finding: Finding<C>?,
 }
+  // No run passes, or fails only by its ordering, if it's stopped or if a call that's refused or
+  // deferred does something that shows.
+  claim if @finding is none or @finding?.fault == :no_ordering {
+    @outcome is :finished(run) and holds_back_cleanly(run.trace)
+  }
 
 pub fn Judge.examine(self, script: Script<C>) -> Examined<C> fails Canceled {
   claim if succeeds { identical(result.script, script) }
@@ -87,9 +92,7 @@ fn Judge.compare_with_policy(self, script: Script<C>, actual: Run<C>) -> Finding
     :stopped(stop, _) => return Finding { fault: :stopped_under_policy(stop), trace: actual.trace }
   }
 
-  if ideal.calls.any(timed => timed.call.reply is not :done(_)) {
-    return Finding { fault: :not_allowed, trace: actual.trace }
-  }
+  if ideal.turned_away { return Finding { fault: :not_allowed, trace: actual.trace } }
 
   @compare_runs(actual, ideal) else @compare_with_orderings(ideal)
 }

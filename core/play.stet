@@ -4,7 +4,7 @@
 // once the operation that it waits for has returned. That shows what the component should do. To
 // see what it really does, play it with no policy, so that every call reaches it.
 
-import ./component { Component, Event, Reply }
+import ./component { Component, Event, Reply, holds_back_cleanly, shows }
 import ./policy { Ruling, Treatment, rule }
 
 // A moment at which a callback can call back: as it starts, or after a call that it made. A call
@@ -31,8 +31,16 @@ pub data Span { began: Size, ended: Size, was_deferred: Bool }
 
 pub data TimedCall<C: Component> { call: Call<C>, span: Span }
 
-// The calls are in the order that they ended.
-pub data Run<C: Component> { trace: List<Event<C>>, calls: List<TimedCall<C>>, end_state: C }
+// The calls are in the order that they ended. `turned_away` says whether the component itself
+// replied `:refused` or `:deferred` to any of them.
+pub type Run<C: Component> {
+  pub readonly trace: List<Event<C>>,
+  pub readonly calls: List<TimedCall<C>>,
+  pub readonly turned_away: Bool,
+  pub readonly end_state: C,
+}
+  // A call that the player holds back does nothing that shows.
+  claim @turned_away or holds_back_cleanly(@trace)
 
 // Says how to treat an attempt that's made while a running operation is paused at a callback.
 pub type Policy<C: Component> = fn(C.Operation, C.Callback, C.Operation) -> Treatment
@@ -50,7 +58,9 @@ type Player<C: Component> {
   trace: List<Event<C>> = [],
   clock: Size = 0,
   calls: List<TimedCall<C>> = [],
+  turned_away: Bool = false,
 }
+  claim @turned_away or holds_back_cleanly(@trace)
 
 // Plays the script on a copy of `start`, and tells `on_opening` of each opening as it's reached,
 // with the trace so far.
@@ -62,7 +72,12 @@ pub fn play<C: Component>(
 ) -> Run<C> {
   var player = Player<C> { script, policy }, state = start
   player.call(edit state, script.outer, :allow, on_opening)
-  Run { trace: player.trace, calls: player.calls, end_state: state }
+  Run {
+    trace: player.trace,
+    calls: player.calls,
+    turned_away: player.turned_away,
+    end_state: state,
+  }
 }
 
 fn Player.call(
@@ -72,6 +87,10 @@ fn Player.call(
   ruling: Ruling,
   on_opening: fn(Opening, [Event<C>]),
 ) {
+  proved require ruling == :allow or @has_shown(state)
+
+  claim @has_shown(state)
+
   @trace.push(:called(operation))
   reply: Reply<C.Answer> = match ruling {
     :refuse => :refused
@@ -82,6 +101,7 @@ fn Player.call(
     :allow => {
       own_reply = @perform(edit state, operation, on_opening)
       @drain(edit state, on_opening)
+      if own_reply is not :done(_) { @turned_away = true }
       own_reply
     }
   }
@@ -127,12 +147,15 @@ fn Player.tick(edit self) -> Size {
 fn Player.drain(edit self, edit state: C, on_opening: fn(Opening, [Event<C>])) {
   while @deferred.find_where(waiting => waiting.level == @stack.size) is some(at) {
     due = @deferred.remove(at)
-    _ = @perform(edit state, due.operation, on_opening, was_deferred: true)
+    reply = @perform(edit state, due.operation, on_opening, was_deferred: true)
+    if reply is not :done(_) { @turned_away = true }
   }
 }
 
 // Stands in for the outside code, and makes the calls that the script has for this callback.
 fn Player.call_back(edit self, edit state: C, on_opening: fn(Opening, [Event<C>])) {
+  proved require @has_shown(state)
+
   var last_ruling = Ruling.allow
   loop {
     on_opening(
@@ -145,4 +168,9 @@ fn Player.call_back(edit self, edit state: C, on_opening: fn(Opening, [Event<C>]
     last_ruling = injected.ruling else @ruling(injected.operation)
     @call(edit state, injected.operation, last_ruling, on_opening)
   }
+}
+
+// Whether the last event in the trace has this state's view.
+spec fn Player.has_shown(self, state: C) -> Bool {
+  @trace.size > 0 and shows(@trace[@trace.size - 1], state.observe())
 }
