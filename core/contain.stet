@@ -107,6 +107,8 @@ fn stop_for(reason: tasks.StopReason, ran_away: Bool) -> Stop fails Canceled {
 // Makes an ordinary call, whose callbacks do nothing. Returns none if it was stopped.
 pub fn call_alone<C: Component>(start: C, operation: C.Operation, limits: RunLimits) -> Run<C>?
     fails Canceled {
+  claim if succeeds and result is some(run) { run.is_ordinary_call(start, operation) }
+
   (outcome, _) = contain(start, Script<C> { outer: operation }, none, limits)
   if outcome is :finished(run) { run } else { none }
 }

@@ -10,7 +10,7 @@ part blame
 
 import ./component { Component, Event, Reply, acts_though_held_back, holds_back_cleanly }
 import ./contain { Canceled, Outcome, RunLimits, Stop, call_alone, contain }
-import ./orderings { Orderings, can_order }
+import ./orderings { Orderings, find_ordering }
 import ./play { Opening, Policy, Run, Script }
 import ./policy { Ruling }
 
@@ -106,13 +106,13 @@ fn Judge.compare_runs(self, actual: Run<C>, expected: Run<C>) -> Finding<C>? {
 fn Judge.compare_with_orderings(self, run: Run<C>) -> Finding<C>? {
   view = run.end_state.observe()
   var near_miss: Difference<C>? = none
-  is_explained = can_order(@start, run.calls, @orderings, @limits, end_state => {
+  ordering = find_ordering(@start, run.calls, @orderings, @limits, end_state => {
     if end_state.observe() != view { return false }
     near_miss = @later_difference(run.end_state, end_state)
     near_miss is none
   })
 
-  if is_explained { return none }
+  if ordering is not none { return none }
   later = near_miss else return Finding { fault: :no_ordering, trace: run.trace }
   Finding {
     fault: :no_ordering,

@@ -8,13 +8,13 @@ fn explained_by(style: Style, injected: [(Size, Op)]) -> List<Orderings> {
   start = Bus { style }
   run = play(start, emit_with(injected), none, (_, _) => {})
   Orderings.all.filter(
-    orderings => can_order(
+    orderings => find_ordering(
       start,
       run.calls,
       orderings,
       limits,
       end => end.listeners == run.end_state.listeners,
-    )
+    ) is not none
   )
 }
 
@@ -40,13 +40,13 @@ test "only any_order may swap calls that were made in turn, and never a deferred
     TimedCall { call: stale_count, span: Span { began: 3, ended: 4, was_deferred } },
   ]
 
-  is_explained = can_order(Bus { style: :snapshot }, calls, orderings, limits, _ => true)
-  expect is_explained == (orderings == :any_order and not was_deferred)
+  ordering = find_ordering(Bus { style: :snapshot }, calls, orderings, limits, _ => true)
+  expect (ordering is not none) == (orderings == :any_order and not was_deferred)
 }
 
 test "the state at the end has to be accepted" {
   run = play(Bus { style: :snapshot }, emit_with([(2, :count)]), none, (_, _) => {})
-  expect not can_order(Bus { style: :snapshot }, run.calls, :any_order, limits, _ => false)
+  expect find_ordering(Bus { style: :snapshot }, run.calls, :any_order, limits, _ => false) is none
 }
 
 test "equal calls inside one another are tried in just one order" {
@@ -58,7 +58,7 @@ test "equal calls inside one another are tried in just one order" {
     (_, _) => {},
   )
   var orders = 0
-  _ = can_order(start, run.calls, :linearizable, limits, _ => {
+  _ = find_ordering(start, run.calls, :linearizable, limits, _ => {
     orders += 1
     false
   })

@@ -34,6 +34,8 @@ pub data TimedCall<C: Component> { call: Call<C>, span: Span }
 // The calls are in the order that they ended. `turned_away` says whether the component itself
 // replied `:refused` or `:deferred` to any of them.
 pub type Run<C: Component> {
+  pub readonly start: ProofOnly<C>,
+  pub readonly script: ProofOnly<Script<C>>,
   pub readonly trace: List<Event<C>>,
   pub readonly calls: List<TimedCall<C>>,
   pub readonly turned_away: Bool,
@@ -41,6 +43,10 @@ pub type Run<C: Component> {
 }
   // A call that the player holds back does nothing that shows.
   claim @turned_away or holds_back_cleanly(@trace)
+
+pub spec fn Run.is_ordinary_call(self, start: C, operation: C.Operation) -> Bool {
+  identical(@start, start) and identical(@script.outer, operation) and @script.injected.is_empty()
+}
 
 // Says how to treat an attempt that's made while a running operation is paused at a callback.
 pub type Policy<C: Component> = fn(C.Operation, C.Callback, C.Operation) -> Treatment
@@ -70,9 +76,13 @@ pub fn play<C: Component>(
   policy: Policy<C>?,
   on_opening: fn(Opening, [Event<C>]),
 ) -> Run<C> {
+  claim identical(result.start, start) and identical(result.script, script)
+
   var player = Player<C> { script, policy }, state = start
   player.call(edit state, script.outer, :allow, on_opening)
   Run {
+    start: proof_only(start),
+    script: proof_only(script),
     trace: player.trace,
     calls: player.calls,
     turned_away: player.turned_away,
