@@ -78,6 +78,8 @@ test "an operation that never yields is unreachable, whatever the budget" {
   allow = treat_changes(_, _, _, :allow)
   result = check(Bus { style: :snapshot }, [:emit, :count], [:count], allow, Options { budget: 0 })
   expect verdicts(result) == [:undecided, :unreachable]
+  expect result.pair(:count, :count)?.verdict() == :unreachable
+  expect result.pair(:subscribe(3), :count) is none
   expect check(Bus { style: :snapshot }, [:emit, :count], [:count], allow).is_safe()
 }
 

@@ -30,3 +30,8 @@ test "a cancel isn't blamed on the component" {
     _ = contain(Bus { style: :live }, emit_with([]), none, limits)
   }) fails Canceled {}
 }
+
+test "a stop keeps its reason, unless it was the check that was stopped" {
+  expect stop_for(:memory, false) == :out_of_memory
+  expect stop_for(each(tasks.StopReason.canceled, :shutdown), false) fails Canceled {}
+}

@@ -89,3 +89,9 @@ test "runs that ran out of time only have to agree as far as both got, and throu
   expect not are_alike(:stopped(:out_of_time, events[..4] + [Event<Bus>.yielded(2, [9])]), whole, 4)
   expect not are_alike(:stopped(:panicked, events[..4]), whole, 4)
 }
+
+test "a late difference is put down to the latest call that was held back" {
+  (refusal, deferral) = (Event<Bus>.returned(:refused, []), Event<Bus>.returned(:deferred, []))
+  expect delayed_fault([refusal, deferral]) == :bad_deferral
+  expect delayed_fault([deferral, refusal]) == :bad_refusal
+}

@@ -15,6 +15,8 @@ type LockFlaw =
   | adds_later
   | runs
   | is_refused
+  | is_deferred
+  | hangs
   | is_lost
   | is_early
   | repeats
@@ -66,6 +68,8 @@ fn Door.peek(edit self, yield: fn(edit Door, Text)) -> Bool {
 fn Door.lock(edit self) -> Reply<Bool> {
   flaw: LockFlaw = if @is_opening and @has_peeked { @lock_flaw } else { :sound }
   if flaw == :is_refused or (@is_jammed and not @is_opening) { return :refused }
+  if flaw == :is_deferred { return :deferred }
+  while flaw == :hangs { @is_jammed = not @is_jammed }
   if not @is_opening or @treatment == :allow or flaw == :runs {
     @count += 10
     return :done(false)
@@ -130,7 +134,9 @@ test "the wrong treatment is reported in a failing run that has kept the policy 
   expect lock_fault(peek_flaw, :refuse, :runs) == :not_refused
   expect lock_fault(peek_flaw, :defer, :runs) == :not_deferred
   expect lock_fault(peek_flaw, :defer, :is_refused) == :not_deferred
+  expect lock_fault(peek_flaw, :refuse, :hangs) == :not_refused
   expect lock_fault(peek_flaw, :allow, :is_refused) == :not_allowed
+  expect lock_fault(peek_flaw, :allow, :is_deferred) == :not_allowed
 }
 
 test "inside a call that should have been refused, a call is only held to its own reply" {

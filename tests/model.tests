@@ -309,6 +309,7 @@ fn expect_blame_as_in_model(design: Design, flaw: Flaw, calls: Small) {
     reported = pair.failure?.calls.size else calls + 1
     expect reported <= (model.fewest_failing_calls.get(key) else calls + 1)
     expect reported >= (model.fewest_suspect_calls.get(key) else calls + 1)
+    if pair.failure is some(failure) { expect failure.calls.last()?.operation == pair.attempt }
   }
 }
 

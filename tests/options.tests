@@ -68,3 +68,14 @@ test "max_yields counts the yields on both sides of a nested call" {
   expect poke_fault(Mill { yields_before: 3, yields_if_poked: 4 }, [:work], [:poke], options)
     == :stopped(:too_many_yields)
 }
+
+test "the defaults are those in the README" {
+  expect Options {} == Options {
+    depth: 2,
+    calls: none,
+    budget: 10_000,
+    orderings: :linearizable,
+    max_yields: 1000,
+    max_time: 1s,
+  }
+}
