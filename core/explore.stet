@@ -151,9 +151,13 @@ fn Exploration.try_next(edit self, judge: Judge<C>, plan: Plan) fails FailsAlone
   @search.advance(plan, run.openings)
 
   // An injection that isn't tried could have led on to any attempt.
-  if @search.left_over.over_budget > over_budget {
-    @rows[plan.outer] = @rows[plan.outer].map(pair => Pair { ..pair, is_cut_short: true })
-  }
+  if @search.left_over.over_budget > over_budget { cut_short(edit @rows[plan.outer]) }
+}
+
+fn cut_short<C: Component>(edit row: List<Pair<C>>) {
+  claim identical(row, (old row).map(pair => Pair { ..pair, is_cut_short: true }))
+
+  for edit pair in row { pair.is_cut_short = true }
 }
 
 pub fn Exploration.report(self) -> Report<C> {
