@@ -21,7 +21,7 @@ pub Stop is Shown {
   }
 }
 
-// A stopped injection has its trace as far as the last callback or nested call that it got to.
+// A stopped run has its trace as far as the last callback or nested call that it got to.
 pub type Outcome<C: Component> = finished(Run<C>) | stopped(Stop, List<Event<C>>)
 
 pub fn Outcome.trace(self) -> [Event<C>] {
@@ -36,7 +36,7 @@ pub data Canceled {}
 
 // Keeps a run's progress outside its task, so that what came before a stop isn't lost.
 port Progress<C: Component> {
-  add(opening: Opening, events: [Event<C>])
+  add(opening: Opening, trace: [Event<C>])
   openings() -> List<Opening>
   trace() -> List<Event<C>>
 }
@@ -44,9 +44,9 @@ port Progress<C: Component> {
 shared type ProgressLog<C: Component> { reached: List<Opening> = [], events: List<Event<C>> = [] }
 
 ProgressLog<C: Component> is Progress<C> {
-  fn add(edit self, opening: Opening, events: [Event<C>]) {
+  fn add(edit self, opening: Opening, trace: [Event<C>]) {
     @reached.push(opening)
-    @events.extend(events)
+    @events.extend(trace[@events.size..])
   }
 
   fn openings(self) -> List<Opening> { @reached }
@@ -60,22 +60,10 @@ pub fn contain<C: Component>(
   policy: Policy<C>?,
   limits: RunLimits,
 ) -> (Outcome<C>, List<Opening>) fails Canceled {
-  if tasks.is_canceled() { fail Canceled {} }
   with Progress = ProgressLog<C> {} {
-    outcome = tasks.isolated(limits: tasks.Limits { cpu: :total(limits.cpu_time) }, () => {
-      var logged = 0
-      run = play(start, script, policy, (opening, trace) => {
-        // Most runs are ordinary calls, and nothing shows the trace of one that's stopped.
-        if script.injected.is_empty() { logged = trace.size }
-        Progress<C>.add(opening, trace[logged..])
-        logged = trace.size
-
-        // A callback can't fail, so a panic is the only way out of the component.
-        if is_runaway(opening, script, limits) { panic("the component keeps yielding") }
-      })
-
-      Outcome<C>.finished(run)
-    }) catch tasks.StopReport(report) {
+    outcome = Outcome<C>.finished(play_in_task(start, script, policy, limits, (opening, trace) => {
+      Progress<C>.add(opening, trace)
+    })) catch tasks.StopReport(report) {
       ran_away = Progress<C>.openings().last() is some(last) and is_runaway(last, script, limits)
       var trace = Progress<C>.trace()
 
@@ -89,6 +77,24 @@ pub fn contain<C: Component>(
 
     (outcome, Progress<C>.openings())
   }
+}
+
+fn play_in_task<C: Component>(
+  start: C,
+  script: Script<C>,
+  policy: Policy<C>?,
+  limits: RunLimits,
+  on_opening: concurrent fn(Opening, [Event<C>]),
+) -> Run<C> fails tasks.StopReport | Canceled {
+  if tasks.is_canceled() { fail Canceled {} }
+  tasks.isolated(limits: tasks.Limits { cpu: :total(limits.cpu_time) }, () => {
+    play(start, script, policy, (opening, trace) => {
+      on_opening(opening, trace)
+
+      // A callback can't fail, so a panic is the only way out of the component.
+      if is_runaway(opening, script, limits) { panic("the component keeps yielding") }
+    })
+  })
 }
 
 fn is_runaway<C: Component>(opening: Opening, script: Script<C>, limits: RunLimits) -> Bool {
@@ -109,6 +115,15 @@ pub fn call_alone<C: Component>(start: C, operation: C.Operation, limits: RunLim
     fails Canceled {
   claim if succeeds and result is some(run) { run.is_ordinary_call(start, operation) }
 
-  (outcome, _) = contain(start, Script<C> { outer: operation }, none, limits)
-  if outcome is :finished(run) { run } else { none }
+  // Most runs are these, and nothing needs their progress, so they go faster without a log.
+  play_in_task(
+    start,
+    Script<C> { outer: operation },
+    none,
+    limits,
+    (_, _) => {},
+  ) catch tasks.StopReport(report) {
+    _ = stop_for(report.reason, false)  // A cancel still fails the check.
+    return none
+  }
 }
