@@ -93,3 +93,25 @@ test "a fault three calls deep is found at depth 3, and counted as left over at 
   expect failure.calls.map(call => (Int(call.depth), call.operation))
     == [(1, :work), (2, :work), (3, :poke)]
 }
+
+// Breaks the rule that `run` does the same every time, though only once a call has been nested.
+type Dice { depth: Int = 0 }
+
+Dice is Component {
+  fn run(edit self, _operation: Op, yield: fn(edit Dice, Text)) -> Reply<Bool> {
+    @depth += 1
+    for _ in 0..if @depth == 1 { 1 } else { Random.below(3) } { yield(edit self, "rolling") }
+    @depth -= 1
+    if @depth > 0 and Random.below(2) == 0 { :deferred } else { :done(false) }
+  }
+
+  fn observe(self) -> Int { 0 }
+}
+
+test "a component that isn't repeatable is unsafe, and doesn't crash the check" {
+  policy = treat_all(_, _, _, each(Treatment.all))
+  for _ in 0..200 {
+    expect not reentry.check(Dice {}, [:work], [:work, :poke], policy, Options { depth: 3 })
+      .is_safe()
+  }
+}
