@@ -58,6 +58,8 @@ fn Judge.judge_last_call(self, script: Script<C>, run: Examined<C>, at: Size) ->
   // With no ruling to go by, the call is held to the component's own reply.
   if reply is some(:refused) { return @compare_held_back(script, run.outcome, :refuse) }
   if reply is not some(:deferred) { return none }
+
+  // It may wait for any operation that it's inside. If none fits, the outermost's run is shown.
   opening =
     run.openings.first_where(opening => opening.at == at) else panic("a call has an opening")
   var finding: Finding<C>? = none

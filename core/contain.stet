@@ -46,7 +46,7 @@ shared type ProgressLog<C: Component> { reached: List<Opening> = [], events: Lis
 ProgressLog<C: Component> is Progress<C> {
   fn add(edit self, opening: Opening, trace: [Event<C>]) {
     @reached.push(opening)
-    @events.extend(trace[@events.size..])
+    for at in @events.size..trace.size { @events.push(trace[at]) }
   }
 
   fn openings(self) -> List<Opening> { @reached }
@@ -60,6 +60,8 @@ pub fn contain<C: Component>(
   policy: Policy<C>?,
   limits: RunLimits,
 ) -> (Outcome<C>, List<Opening>) fails Canceled {
+  claim if succeeds and result.0 is :finished(run) { run.is_of(start, script) }
+
   with Progress = ProgressLog<C> {} {
     outcome = Outcome<C>.finished(play_in_task(start, script, policy, limits, (opening, trace) => {
       Progress<C>.add(opening, trace)

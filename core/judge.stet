@@ -75,6 +75,7 @@ pub type Examined<C: Component> {
 
 pub fn Judge.examine(self, script: Script<C>) -> Examined<C> fails Canceled {
   claim if succeeds { identical(result.script, script) }
+  claim if succeeds and result.outcome is :finished(run) { run.is_of(@start, script) }
 
   (outcome, openings) = contain(@start, script, none, @limits)
   finding = match outcome {

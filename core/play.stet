@@ -32,7 +32,7 @@ pub data Span { began: Size, ended: Size, was_deferred: Bool }
 pub data TimedCall<C: Component> { call: Call<C>, span: Span }
 
 // The calls are in the order that they ended. `turned_away` says whether the component itself
-// replied `:refused` or `:deferred` to any of them.
+// replied `:refused` or `:deferred` to any of them. `start` and `script` are what was played.
 pub type Run<C: Component> {
   pub readonly start: ProofOnly<C>,
   pub readonly script: ProofOnly<Script<C>>,
@@ -43,6 +43,10 @@ pub type Run<C: Component> {
 }
   // A call that the player holds back does nothing that shows.
   claim @turned_away or holds_back_cleanly(@trace)
+
+pub spec fn Run.is_of(self, start: C, script: Script<C>) -> Bool {
+  identical(@start, start) and identical(@script, script)
+}
 
 pub spec fn Run.is_ordinary_call(self, start: C, operation: C.Operation) -> Bool {
   identical(@start, start) and identical(@script.outer, operation) and @script.injected.is_empty()
@@ -76,7 +80,7 @@ pub fn play<C: Component>(
   policy: Policy<C>?,
   on_opening: fn(Opening, [Event<C>]),
 ) -> Run<C> {
-  claim identical(result.start, start) and identical(result.script, script)
+  claim result.is_of(start, script)
 
   var player = Player<C> { script, policy }, state = start
   player.call(edit state, script.outer, :allow, on_opening)
