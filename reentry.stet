@@ -66,6 +66,15 @@ pub fn check<C: Component>(
     }
   }
 
+  // There are no other pairs.
+  claim if succeeds {
+    result.rows.all(
+      row => row.all(
+        pair => is_listed(pair.outer, operations) and is_listed(pair.attempt, attempts)
+      )
+    )
+  }
+
   // The budget is kept, and is all spent before anything is left over for it.
   claim if succeeds { result.tried() <= options.budget }
   claim if succeeds and result.left_over.over_budget > 0 {
@@ -91,7 +100,7 @@ pub fn check<C: Component>(
 }
 
 fn distinct<T: Copy + Owned + Equal>(items: [T]) -> List<T> {
-  claim has_no_repeats(result)
+  claim has_no_repeats(result) and result.all(kept => is_listed(kept, items))
   claim every item in items { result.any(kept => is_same(kept, item)) }
 
   var kept = List<T>()
@@ -101,3 +110,7 @@ fn distinct<T: Copy + Owned + Equal>(items: [T]) -> List<T> {
 
 // An operation that holds a NaN isn't equal to itself.
 spec fn is_same<T: Equal>(a: T, b: T) -> Bool { a == b or identical(a, b) }
+
+spec fn is_listed<T: Equal>(item: T, items: [T]) -> Bool {
+  items.any(other => identical(other, item))
+}
