@@ -104,27 +104,60 @@ one. Its `verdict()` is one of these:
 counts the injections, and `report.left_over` counts those that were found and not tried, as
 `over_budget`, `over_depth` and `over_calls`. More may lie behind each of those.
 
-A nested call that makes the component panic or hang is unsafe. Such a stop is also logged, and fails
-a Stet test unless that calls `sim.allow_panics`. `check` itself fails with `FailsAlone` if an
-operation goes wrong with nothing injected, and with `Canceled` if its task is canceled.
+A nested call that makes a passing run panic or hang is unsafe. Such a stop is also logged, and
+fails a Stet test unless that calls `sim.allow_panics`. An injection that fails without its last
+call too may be played several times, so it can be stopped more than once. `check` itself fails with
+`FailsAlone` if an operation goes wrong with nothing injected, and with `Canceled` if its task is
+canceled.
 
 A million injections into the demo's emitter take about 20 seconds and under 40 MB.
 
 ## What's proved and what's tested
 
-Proved:
-- The search never queues the same injection twice or more than the budget, and turns none away for
-  the budget until that's used up.
-- Each attempt at each new opportunity that the search is given is either queued or counted as left
-  over. Finding those opportunities, and running what's queued, is only tested.
-- The strictest treatment wins, and a deferred call is assigned to the outermost operation that
-  defers it.
-- A pair or a report is never called safe if it's marked with a failure or as cut short by the budget,
-  or if nothing was tried. Making those marks is only tested.
+The proofs are for any component that meets the trait, and for checks that return a report. They
+take a run's trace and its opportunities as the package recorded them.
 
-Only tested:
-- The counts, the verdicts and the sizes of the failures match a slow model that tries every
-  permutation, on generated components that keep generated policies (tests/model.tests).
-- Refused calls that have an effect are reported, and so are deferred calls that are early, lost,
-  repeated or reordered. This is tried on 15 sound and faulty event buses.
-- Panics and endless loops are reported with the call that caused them.
+**Which injections are tried**
+- Proved: take any run that `check` makes, any opportunity after that run's calls that's within
+  `depth` and `calls`, and any attempt. That injection is tried too, unless the budget is used up,
+  and then none of the outer operation's pairs is called safe.
+- Proved: no other injection is tried, none is tried twice, and no more are tried than the budget.
+- Proved: each pair counts exactly its own injections, and each that a run leads on to and that
+  isn't tried is counted once as left over.
+- Only tested: that a run makes each of its calls at the right place and records every opportunity,
+  and that each option but `budget` is passed on as it was given.
+
+**Verdicts**
+- Proved: every listed operation has a pair with every listed attempt, and there are no others. A
+  pair is unsafe if its attempt made a passing run fail, and is never unsafe unless one of its own
+  injections failed.
+- Proved: if a report is safe, something was tried, every run passed, and the budget turned nothing
+  away.
+- Only tested: what a failure holds, which is its fault, its trace and its nested calls.
+
+**Refused and deferred calls**
+- Proved: if an injection's last call is refused or deferred, but yields or changes the observed
+  state before it replies, its pair is unsafe. That holds even if the run fails without that call,
+  or panics afterward. No run passes with such a call anywhere in it.
+- Proved: the strictest treatment wins, and a deferred call is assigned to the outermost operation
+  that defers it.
+- Only tested: that a call with the wrong treatment is reported, as is a refusal whose effect comes
+  later, and a deferred call that's early, lost, repeated or reordered. An effect that shows in no
+  callback, answer or observed state can't be seen at all.
+
+**Allowed calls**
+- Proved: an ordering that's found has each call once and keeps the order that `orderings` asks for.
+  Made as ordinary calls, each from the state that the last one left, they gave the same callbacks
+  and answers.
+- Only tested: that a run fails unless one is found, that the final state and the calls after it
+  match too, and that one is found whenever it exists. So it's only tested that a sound component is
+  never called unsafe.
+
+**Checked at run time:** that a run's opportunities come in order, and some indexes and counters.
+These would panic on a bug in the package.
+
+**The tests** compare the counts, the verdicts and the sizes of the failures with a slow model that
+tries every permutation (tests/model.tests). Its components are generated, and either keep a
+generated policy or break a refusal or a deferral in one of eight ways. Hand-written components
+cover 15 sound and faulty event buses, mistreated calls in runs that already fail, damage that only
+a later call shows, panics and endless loops.
