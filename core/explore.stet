@@ -7,7 +7,7 @@ import ./contain { Canceled }
 import ./judge { Examined, Fault, Finding, Judge }
 import ./play { Injected, Opening, Script }
 import ./report { Failure, Pair, Report, nested_calls }
-import ./search { Bounds, Limit, Plan, Route, Search }
+import ./search { Bounds, Limit, Plan, Route, Search, stays_queued }
 
 // An outer operation fails with no call injected, so there's nothing to compare an injection with.
 pub data FailsAlone { operation: Text, fault: Fault }
@@ -131,6 +131,7 @@ pub fn explore<C: Component>(
 fn Exploration.try_next(edit self, judge: Judge<C>, plan: Plan) fails FailsAlone | Canceled {
   proved require @search.current() == plan
 
+  spec start = self
   injected = plan.steps.map(step => Injected<C> { at: step.at, operation: @attempts[step.attempt] })
   script = Script<C> { outer: @outers[plan.outer], injected }
   run = judge.examine(script)
@@ -152,6 +153,26 @@ fn Exploration.try_next(edit self, judge: Judge<C>, plan: Plan) fails FailsAlone
 
   // An injection that isn't tried could have led on to any attempt.
   if @search.left_over.over_budget > over_budget { cut_short(edit @rows[plan.outer]) }
+
+  // What was queued stays queued, and what was cut short stays so.
+  proof {
+    prove every made in start.runs {
+      if start.search.has_queued(made.route, made.run.openings) {
+        @search.has_queued(made.route, made.run.openings)
+      }
+    } by {
+      stays_queued(start.search, @search, made.route, made.run.openings)
+    }
+
+    prove every outer in 0..@rows.size {
+      if start.rows[outer].all(pair => pair.is_cut_short) {
+        @rows[outer].all(pair => pair.is_cut_short)
+      }
+    }
+
+    prove @search.has_queued(plan.route(), run.openings)
+      or @rows[plan.outer].all(pair => pair.is_cut_short)
+  }
 }
 
 fn cut_short<C: Component>(edit row: List<Pair<C>>) {

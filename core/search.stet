@@ -196,7 +196,16 @@ pub spec fn Search.has_queued(self, route: Route, openings: [Opening]) -> Bool {
   }
 }
 
-// Whether `next` is one of those.
+pub proof fn stays_queued(earlier: Search, later: Search, route: Route, openings: [Opening]) {
+  claim if earlier.routes.is_prefix_of(later.routes)
+      and earlier.bounds == later.bounds
+      and earlier.attempt_count == later.attempt_count
+      and earlier.has_queued(route, openings) {
+    later.has_queued(route, openings)
+  }
+}
+
+// Whether `next` is an injection that the bounds let a run lead on to.
 pub spec fn Search.can_follow(self, route: Route, openings: [Opening], next: Route) -> Bool {
   any opening in openings {
     route.limit(opening, @bounds) == :budget
