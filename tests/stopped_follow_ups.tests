@@ -73,3 +73,13 @@ test "a refusal that changes a later call's callbacks is reported, though that c
   expect found.trace[5..] == [:called(:list), :yielded(1, 0), :yielded(3, 0)]
   expect found.expected[5..] == [:called(:list), :yielded(1, 0), :yielded(2, 0)]
 }
+
+test "a call is safe only if a later one has the same callbacks, however that one ends" {
+  (treatment, ending) = (each(Treatment.all), each(Ending.all))
+  usual = Listing { items: [1], ending }
+  if_poked = Listing { items: each<List<Int>>([], [1], [2], [1, 2]), ending }
+
+  // How far a call gets before its time is up varies, so only what both reached can count.
+  is_alike = if ending == :spins { if_poked.items != [2] } else { if_poked.items == [1] }
+  expect (poke_failure(treatment, usual, if_poked) is none) == is_alike
+}
