@@ -27,7 +27,8 @@
 ## Other rules
 - A callback counts as an effect, so a call mustn't yield as it's being refused or deferred.
 - After each injection, every listed operation is tried once more as an ordinary call, and has to
-  behave as it would have after the matching ordinary calls. If it's stopped both times, that passes.
+  behave as it would have after the matching ordinary calls. If it's stopped both times, its
+  callbacks and states until then have to match, or if both ran out of time, those that both reached.
 - An injection that fails, even by a panic, is still extended by further calls.
 - Once the budget turns away an injection into an operation, all of that operation's pairs that
   aren't unsafe are undecided.

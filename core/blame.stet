@@ -105,15 +105,6 @@ fn Judge.compare_held_back(
   mismatch(actual.trace(), expected.trace())
 }
 
-// Whether two runs, of which at least one was stopped, went the same way. Two that ran out of time
-// needn't get equally far, as long as both have the first `needed` events.
-fn are_alike<C: Component>(actual: Outcome<C>, expected: Outcome<C>, needed: Int) -> Bool {
-  (:stopped(:out_of_time, trace), :stopped(:out_of_time, due)) =
-    (actual, expected) else return actual.trace() == expected.trace()
-  reached = max(min(trace.size, due.size), needed)
-  trace.first_items(reached) == due.first_items(reached)
-}
-
 // Returns the reply to the last call, which is event number `at`, with its own number and the state
 // after it. It's none if the call never returned.
 fn return_of<C: Component>(trace: [Event<C>], at: Size) -> (Int, Reply<C.Answer>, C.View)? {

@@ -21,7 +21,7 @@ pub Stop is Shown {
   }
 }
 
-// A stopped run has its trace as far as the last callback or nested call that it got to.
+// A stopped run has its trace as far as the last callback or call that it got to.
 pub type Outcome<C: Component> = finished(Run<C>) | stopped(Stop, List<Event<C>>)
 
 pub fn Outcome.trace(self) -> [Event<C>] {
@@ -69,8 +69,10 @@ pub fn contain<C: Component>(
       ran_away = Progress<C>.openings().last() is some(last) and is_runaway(last, script, limits)
       var trace = Progress<C>.trace()
 
-      // A nested call may have been stopped before it got to an opening of its own.
-      if script.injected.first_where(call => call.at == trace.size) is some(call) {
+      // A call may have been stopped before it got to an opening of its own.
+      if trace.is_empty() {
+        trace.push(:called(script.outer))
+      } else if script.injected.first_where(call => call.at == trace.size) is some(call) {
         trace.push(:called(call.operation))
       }
 
@@ -117,7 +119,7 @@ pub fn call_alone<C: Component>(start: C, operation: C.Operation, limits: RunLim
     fails Canceled {
   claim if succeeds and result is some(run) { run.is_ordinary_call(start, operation) }
 
-  // Most runs are these, and nothing needs their progress, so they go faster without a log.
+  // Nothing needs this run's progress, and it goes faster without a log.
   play_in_task(
     start,
     Script<C> { outer: operation },

@@ -9,7 +9,7 @@
 part blame
 
 import ./component { Component, Event, Reply, acts_though_held_back, holds_back_cleanly }
-import ./contain { Canceled, Outcome, RunLimits, Stop, call_alone, contain }
+import ./contain { Canceled, Outcome, RunLimits, Stop, contain }
 import ./orderings { Orderings, find_ordering }
 import ./play { Opening, Policy, Run, Script }
 import ./policy { Ruling }
@@ -124,24 +124,40 @@ fn Judge.compare_with_orderings(self, run: Run<C>) -> Finding<C>? {
 
 fn Judge.later_difference(self, actual_state: C, expected_state: C) -> Difference<C>? {
   for operation in @follow_ups {
-    actual = @trace_alone(actual_state, operation)
-    expected = @trace_alone(expected_state, operation)
-    if actual != expected { return Difference { actual, expected } }
+    script = Script<C> { outer: operation }
+    (actual, _) = contain(actual_state, script, none, @limits)
+    (expected, _) = contain(expected_state, script, none, @limits)
+    if are_alike(actual, expected) { continue }
+    at = first_difference(actual.trace(), expected.trace())
+    return Difference { actual: worth_showing(actual, at), expected: worth_showing(expected, at) }
   }
 
   none
 }
 
-// A call that's stopped shows as one that never returned.
-fn Judge.trace_alone(self, state: C, operation: C.Operation) -> List<Event<C>> {
-  run = call_alone(state, operation, @limits) else return [:called(operation)]
-  run.trace
+// A run that kept yielding would fill the report, so a stopped one ends with event number `at`.
+fn worth_showing<C: Component>(outcome: Outcome<C>, at: Size) -> [Event<C>] {
+  if outcome is :finished(_) { outcome.trace() } else { outcome.trace().first_items(at + 1) }
+}
+
+// Whether two runs went the same way. Two that ran out of time needn't get equally far, as long as
+// both have the first `needed` events.
+fn are_alike<C: Component>(actual: Outcome<C>, expected: Outcome<C>, needed: Int = 0) -> Bool {
+  (:stopped(:out_of_time, trace), :stopped(:out_of_time, due)) =
+    (actual, expected) else return actual.trace() == expected.trace()
+  reached = max(min(trace.size, due.size), needed)
+  trace.first_items(reached) == due.first_items(reached)
+}
+
+fn first_difference<C: Component>(trace: [Event<C>], expected: [Event<C>]) -> Size {
+  var at = 0
+  while at < trace.size and at < expected.size and trace[at] == expected[at] { at += 1 }
+  at
 }
 
 // Names the fault by the first place where two different traces part.
 fn mismatch<C: Component>(trace: [Event<C>], expected: [Event<C>]) -> Finding<C> {
-  var at = 0
-  while at < trace.size and at < expected.size and trace[at] == expected[at] { at += 1 }
+  at = first_difference(trace, expected)
   fault: Fault = match (expected.get(at), trace.get(at)) {
     (some(:returned(:refused, _)), some(:returned(:refused, _))) => :bad_refusal
     (some(:returned(:refused, _)), _) => :not_refused
