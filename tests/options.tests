@@ -79,3 +79,22 @@ test "the defaults are those in the README" {
     max_time: 1s,
   }
 }
+
+// `work` yields once, and anything else yields `long` times. It has no state, so nothing can go
+// wrong.
+type Chime { long: Size }
+
+Chime is Component {
+  fn run(edit self, operation: Op, yield: fn(edit Chime, Int)) -> Reply<Bool> {
+    for _ in 0..if operation == :work { 1 } else { @long } { yield(edit self, 0) }
+    :done(false)
+  }
+
+  fn observe(self) -> Int { 0 }
+}
+
+test "a run that's within max_yields has an ordering, though one call took most of its yields" {
+  sim.allow_panics(9)  // A later poke, made alone, is stopped.
+  options = Options { depth: 1 }
+  expect reentry.check(Chime { long: 1500 }, [:work], [:poke], allow_all, options).is_safe()
+}
