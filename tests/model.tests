@@ -2,6 +2,7 @@
 // nothing of the package's: it lists injections by recursion, and tries every permutation.
 
 import reentry { Component, LeftOver, Options, Orderings, Reply, Treatment, Verdict }
+import sim
 
 type Op = Int where 0 <= it < 2
 type Instruction = increment | double | load | store | call_out | call_out_if_odd
@@ -355,6 +356,26 @@ test "a budget is spent in full, and never changes a verdict except to undecided
   expect cut.tried() + cut.left_over.over_budget <= whole.tried()
   for at, pair in cut.pairs() {
     expect pair.verdict() == :undecided or pair.verdict() == whole.pairs()[at].verdict()
+  }
+}
+
+test "max_yields only changes a pair's failure to one that names it" {
+  sim.allow_panics(999)
+  (max_yields, orderings) = (each(1..=3), each(Orderings.all))
+
+  // The outer operation yields just once, so that it never fails alone.
+  design = Design {
+    bodies: [[:increment], [:call_out, each(Instruction.all), :call_out]],
+    treatments: [each(Treatment.all); 8],
+  }
+
+  (machine, policy) = (Machine { design }, treatment(_, _, _, design))
+  options = Options { depth: 1, calls: 2, orderings }
+  free = reentry.check(machine, [0], ops, policy, options)
+  limited = reentry.check(machine, [0], ops, policy, Options { ..options, max_yields })
+  for at, pair in limited.pairs() {
+    expect pair.failure?.fault == :stopped(:too_many_yields)
+      or pair.failure?.fault == free.pairs()[at].failure?.fault
   }
 }
 
