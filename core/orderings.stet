@@ -63,7 +63,14 @@ pub fn find_ordering<C: Component>(
 
   for at in candidates(calls, orderings) {
     call = calls[at].call
-    alone = call_alone(state, call.operation, limits) else continue
+
+    // A run's calls share its yields, so this one may have had more than one call's worth.
+    enough = RunLimits {
+      ..limits,
+      yields_per_call: max(limits.yields_per_call, call.callbacks.size),
+    }
+
+    alone = call_alone(state, call.operation, enough) else continue
     if alone.calls[0].call != call { continue }
     rest = calls[..at] + calls[at + 1..]
 
