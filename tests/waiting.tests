@@ -1,16 +1,19 @@
 // A nested call may wait for a lock that the operation it's inside is holding, which uses no CPU.
 
-import reentry { Component, Fault, Options, Reply, Treatment }
+import reentry { Canceled, Component, Fault, Options, Reply, Treatment }
 import sim
 import tasks
 
 type Op = work | poke
 
-type Vault { is_locked: Bool = false }
+// How a call waits when it finds the vault locked.
+type Wait = polls | polls_regardless | sleeps_a_day | blocks | panics_if_woken_early | pauses
+
+type Vault { wait: Wait, is_locked: Bool = false }
 
 Vault is Component {
   fn run(edit self, operation: Op, yield: fn(edit Vault, Int)) -> Reply<Int> {
-    while @is_locked and tasks.sleep(100ms) is :woke {}
+    if @is_locked { @wait_for_lock() }
     @is_locked = true
     if operation == :work { yield(edit self, 0) }
     @is_locked = false
@@ -20,13 +23,41 @@ Vault is Component {
   fn observe(self) -> Int { 0 }
 }
 
+fn Vault.wait_for_lock(self) {
+  match @wait {
+    :polls => while @is_locked and tasks.sleep(100ms) is :woke {}
+    // allow(failure-dropped): this component is meant to be careless.
+    :polls_regardless => while @is_locked { _ = tasks.sleep(100ms) }
+    :sleeps_a_day => _ = tasks.sleep(24h)
+    :blocks => _ = tasks.Notify.new().wait()
+    :panics_if_woken_early => if tasks.sleep(24h) is not :woke { panic("the lock timed out") }
+    :pauses => _ = tasks.sleep(900ms)
+  }
+}
+
 fn allow_all(_running: Op, _callback: Int, _attempt: Op) -> Treatment { :allow }
 
-fn poke_fault(vault: Vault) -> Fault? {
-  report = reentry.check(vault, [:work], [:poke], allow_all, Options { depth: 1 })
+fn poke_fault(wait: Wait, max_time: Duration = 1s) -> Fault? {
+  report =
+    reentry.check(Vault { wait }, [:work], [:poke], allow_all, Options { depth: 1, max_time })
   report.pair(:work, :poke)?.failure?.fault
 }
 
 test "a call that sleeps until its outer operation unlocks is unsafe, and the check ends" {
-  expect poke_fault(Vault {}) == :stopped(:out_of_time)
+  expect poke_fault(:polls) == :stopped(:out_of_time)
+}
+
+test "however a call waits, it's stopped if that outlasts max_time, and not otherwise" {
+  wait = each(Wait.all)
+  if wait is :polls_regardless | :panics_if_woken_early { sim.allow_panics(1) }
+  began = Clock.monotonic()
+  expect poke_fault(wait, 500ms) == :stopped(:out_of_time)
+  expect Clock.monotonic() - began < 1s
+  if wait == :pauses { expect poke_fault(wait) is none }
+}
+
+test "however a call waits, a cancel of the check isn't blamed on it" {
+  wait = each(Wait.all)
+  if wait is :polls_regardless | :panics_if_woken_early { sim.allow_panics(1) }
+  expect tasks.limit_waits(250ms, () => poke_fault(wait)) fails Canceled {}
 }
