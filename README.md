@@ -86,7 +86,7 @@ running operation is paused at a callback. If several are running, the strictest
 | `budget` | 10,000 | How many injections to try. Those with fewer calls go first. |
 | `orderings` | `:linearizable` | A nested call may count as before or after those that it's inside, and other calls keep their order. With `:outer_first` it has to count as after. `:any_order` only keeps a deferred call after the calls that ended before it ran. |
 | `max_yields` | 1,000 | A run is stopped once it has yielded more than this for each of its calls. |
-| `max_time` | 1s | A run is stopped once it has used this much CPU time. |
+| `max_time` | 1s | A run is stopped once it has used this much CPU time, or if it's still waiting, as for a lock, this long after it began. |
 
 ## What you get
 

@@ -40,7 +40,7 @@ pub data Options {
   budget: Size = 10_000,
   orderings: Orderings = :linearizable,
   // A run counts as endless once it has yielded more than this many times for each of its calls,
-  // or has used this much CPU time.
+  // or has used this much CPU time, or is still waiting this long after it began.
   max_yields: Size = 1000,
   max_time: Duration = 1s,
 }
@@ -87,7 +87,7 @@ pub fn check<C: Component>(
       policy,
       orderings: options.orderings,
       follow_ups: distinct(operations + attempts),
-      limits: RunLimits { yields_per_call: options.max_yields, cpu_time: options.max_time },
+      limits: RunLimits { yields_per_call: options.max_yields, time: options.max_time },
     },
     distinct(operations),
     distinct(attempts),

@@ -5,8 +5,9 @@ import tasks
 import ./component { Component, Event }
 import ./play { Opening, Policy, Run, Script, play }
 
-// A run may yield `yields_per_call` times for each call in its script.
-pub data RunLimits { yields_per_call: Size, cpu_time: Duration }
+// A run may yield `yields_per_call` times for each call in its script. It may use `time` of CPU
+// time, and may only wait until that long after it began.
+pub data RunLimits { yields_per_call: Size, time: Duration }
 
 pub type Stop = panicked | too_many_yields | out_of_time | out_of_memory
 
@@ -65,7 +66,7 @@ pub fn contain<C: Component>(
   with Progress = ProgressLog<C> {} {
     outcome = Outcome<C>.finished(play_in_task(start, script, policy, limits, (opening, trace) => {
       Progress<C>.add(opening, trace)
-    })) catch tasks.StopReport(report) {
+    })) catch Stop(stop) {
       ran_away = Progress<C>.openings().last() is some(last) and is_runaway(last, script, limits)
       var trace = Progress<C>.trace()
 
@@ -76,7 +77,7 @@ pub fn contain<C: Component>(
         trace.push(:called(call.operation))
       }
 
-      :stopped(stop_for(report.reason, ran_away), trace)
+      :stopped(if stop == :panicked and ran_away { :too_many_yields } else { stop }, trace)
     }
 
     (outcome, Progress<C>.openings())
@@ -89,25 +90,37 @@ fn play_in_task<C: Component>(
   policy: Policy<C>?,
   limits: RunLimits,
   on_opening: concurrent fn(Opening, [Event<C>]),
-) -> Run<C> fails tasks.StopReport | Canceled {
+) -> Run<C> fails Stop | Canceled {
   if tasks.is_canceled() { fail Canceled {} }
-  tasks.isolated(limits: tasks.Limits { cpu: :total(limits.cpu_time) }, () => {
-    play(start, script, policy, (opening, trace) => {
+  played = tasks.isolated(limits: tasks.Limits { cpu: :total(limits.time) }, () => {
+    // A deadline outside the task could keep it from starting. Here it only ends the run's waits.
+    tasks.within(limits.time, () => play(start, script, policy, (opening, trace) => {
       on_opening(opening, trace)
 
       // A callback can't fail, so a panic is the only way out of the component.
       if is_runaway(opening, script, limits) { panic("the component keeps yielding") }
-    })
-  })
+    }))
+  }) catch tasks.StopReport(report) {
+    fail unless_canceled(stop_for(report.reason))
+  }
+
+  :whole(run) = take played else fail unless_canceled(:out_of_time)
+  run
 }
 
 fn is_runaway<C: Component>(opening: Opening, script: Script<C>, limits: RunLimits) -> Bool {
   opening.yields.ceil_div(script.injected.size + 1) > limits.yields_per_call
 }
 
-fn stop_for(reason: tasks.StopReason, ran_away: Bool) -> Stop fails Canceled {
+// A cancel ends the component's waits early, so what it did next says nothing about it.
+fn unless_canceled(stop: Stop) -> Stop fails Canceled {
+  if tasks.is_canceled() { fail Canceled {} }
+  stop
+}
+
+fn stop_for(reason: tasks.StopReason) -> Stop fails Canceled {
   match reason {
-    :panic => if ran_away { :too_many_yields } else { :panicked }
+    :panic => :panicked
     :cpu => :out_of_time
     :memory => :out_of_memory
     :canceled | :shutdown => fail Canceled {}
@@ -120,14 +133,7 @@ pub fn call_alone<C: Component>(start: C, operation: C.Operation, limits: RunLim
   claim if succeeds and result is some(run) { run.is_ordinary_call(start, operation) }
 
   // Nothing needs this run's progress, and it goes faster without a log.
-  play_in_task(
-    start,
-    Script<C> { outer: operation },
-    none,
-    limits,
-    (_, _) => {},
-  ) catch tasks.StopReport(report) {
-    _ = stop_for(report.reason, false)  // A cancel still fails the check.
+  play_in_task(start, Script<C> { outer: operation }, none, limits, (_, _) => {}) catch Stop(_) {
     return none
   }
 }

@@ -1,7 +1,7 @@
 import sim
 import ./buses { Bus, emit_with }
 
-const limits = RunLimits { yields_per_call: 2, cpu_time: 10s }
+const limits = RunLimits { yields_per_call: 2, time: 10s }
 
 test "a panic stops only its run, and the trace and openings before it are kept" {
   sim.allow_panics(1)
@@ -32,6 +32,6 @@ test "a cancel isn't blamed on the component" {
 }
 
 test "a stop keeps its reason, unless it was the check that was stopped" {
-  expect stop_for(:memory, false) == :out_of_memory
-  expect stop_for(each(tasks.StopReason.canceled, :shutdown), false) fails Canceled {}
+  expect stop_for(:memory) == :out_of_memory
+  expect stop_for(each(tasks.StopReason.canceled, :shutdown)) fails Canceled {}
 }

@@ -8,7 +8,7 @@ fn finding(style: Style, treatment: Treatment, injected: [(Size, Op)]) -> Findin
     policy: treat_changes(_, _, _, treatment),
     orderings: :linearizable,
     follow_ups: [:emit],
-    limits: RunLimits { yields_per_call: 99, cpu_time: 10s },
+    limits: RunLimits { yields_per_call: 99, time: 10s },
   }
 
   judge.examine(emit_with(injected)).finding

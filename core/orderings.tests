@@ -1,7 +1,7 @@
 import ./buses { Bus, Op, Style, emit_with }
 import ./play { Call, play }
 
-const limits = RunLimits { yields_per_call: 99, cpu_time: 10s }
+const limits = RunLimits { yields_per_call: 99, time: 10s }
 
 // Returns the rules under which ordinary calls can explain an emit with these calls injected.
 fn explained_by(style: Style, injected: [(Size, Op)]) -> List<Orderings> {

@@ -1,6 +1,6 @@
 // A nested call may wait for a lock that the operation it's inside is holding, which uses no CPU.
 
-import reentry { Canceled, Component, Fault, Options, Reply, Treatment }
+import reentry { Canceled, Component, Fault, Options, Reply, Stop, Treatment }
 import sim
 import tasks
 
@@ -8,6 +8,9 @@ type Op = work | poke
 
 // How a call waits when it finds the vault locked.
 type Wait = polls | polls_regardless | sleeps_a_day | blocks | panics_if_woken_early | pauses
+
+// The runtime panics in a task that keeps waiting past its deadline.
+fn Wait.ends_in_a_panic(self) -> Bool { self is :polls_regardless | :panics_if_woken_early }
 
 type Vault { wait: Wait, is_locked: Bool = false }
 
@@ -49,15 +52,16 @@ test "a call that sleeps until its outer operation unlocks is unsafe, and the ch
 
 test "however a call waits, it's stopped if that outlasts max_time, and not otherwise" {
   wait = each(Wait.all)
-  if wait is :polls_regardless | :panics_if_woken_early { sim.allow_panics(1) }
+  if wait.ends_in_a_panic() { sim.allow_panics(1) }
   began = Clock.monotonic()
-  expect poke_fault(wait, 500ms) == :stopped(:out_of_time)
+  stop: Stop = if wait.ends_in_a_panic() { :panicked } else { :out_of_time }
+  expect poke_fault(wait, 500ms) == :stopped(stop)
   expect Clock.monotonic() - began < 1s
   if wait == :pauses { expect poke_fault(wait) is none }
 }
 
 test "however a call waits, a cancel of the check isn't blamed on it" {
   wait = each(Wait.all)
-  if wait is :polls_regardless | :panics_if_woken_early { sim.allow_panics(1) }
+  if wait.ends_in_a_panic() { sim.allow_panics(1) }
   expect tasks.limit_waits(250ms, () => poke_fault(wait)) fails Canceled {}
 }
