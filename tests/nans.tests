@@ -1,0 +1,51 @@
+// A NaN isn't equal to itself, so a run that shows one can't be compared with another.
+
+import reentry { Component, Fault, Options, Reply, Treatment }
+
+type Op = publish | clear | mean
+
+// This keeps its policy. Once it has been cleared, its mean is NaN.
+type Gauge { treatment: Treatment, count: Int = 1, publishing: Int = 0, is_due: Bool = false }
+
+Gauge is Component {
+  fn run(edit self, operation: Op, yield: fn(edit Gauge, F64)) -> Reply<F64> {
+    match operation {
+      :publish => {
+        @publishing += 1
+        yield(edit self, 0.0)
+        @publishing -= 1
+        if @publishing == 0 and replace(edit @is_due, false) { @count = 0 }
+      }
+      :clear if @publishing == 0 or @treatment == :allow => @count = 0
+      :clear if @treatment == :refuse => return :refused
+      :clear => {
+        @is_due = true
+        return :deferred
+      }
+      :mean => return if @publishing > 0 { :refused } else { :done(0.0 / F64(@count)) }
+    }
+
+    :done(0.0)
+  }
+
+  fn observe(self) -> F64 { 0.0 }
+}
+
+fn policy(_running: Op, _callback: F64, attempt: Op, treatment: Treatment) -> Treatment {
+  match attempt {
+    :publish => :allow
+    :clear => treatment
+    :mean => :refuse
+  }
+}
+
+fn faults(gauge: Gauge, depth: Size) -> List<Fault> {
+  attempts: List<Op> = [:publish, :clear, :mean]
+  reentry.check(gauge, [:publish], attempts, policy(_, _, _, gauge.treatment), Options { depth })
+    .pairs()
+    .filter_map(pair => pair.failure?.fault)
+}
+
+test "a deferral isn't called broken because a later answer is NaN" {
+  expect faults(Gauge { treatment: :defer }, 1) == [:not_repeatable]
+}
