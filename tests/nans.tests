@@ -3,16 +3,23 @@
 import reentry { Component, Fault, Options, Reply, Treatment }
 
 type Op = publish | clear | mean
+type Place = answer | callback | view
 
 // This keeps its policy. Once it has been cleared, its mean is NaN.
-type Gauge { treatment: Treatment, count: Int = 1, publishing: Int = 0, is_due: Bool = false }
+type Gauge {
+  treatment: Treatment,
+  shown_in: Place = :answer,
+  count: Int = 1,
+  publishing: Int = 0,
+  is_due: Bool = false,
+}
 
 Gauge is Component {
   fn run(edit self, operation: Op, yield: fn(edit Gauge, F64)) -> Reply<F64> {
     match operation {
       :publish => {
         @publishing += 1
-        yield(edit self, 0.0)
+        yield(edit self, @mean_in(:callback))
         @publishing -= 1
         if @publishing == 0 and replace(edit @is_due, false) { @count = 0 }
       }
@@ -22,13 +29,17 @@ Gauge is Component {
         @is_due = true
         return :deferred
       }
-      :mean => return if @publishing > 0 { :refused } else { :done(0.0 / F64(@count)) }
+      :mean => return if @publishing > 0 { :refused } else { :done(@mean_in(:answer)) }
     }
 
     :done(0.0)
   }
 
-  fn observe(self) -> F64 { 0.0 }
+  fn observe(self) -> F64 { @mean_in(:view) }
+}
+
+fn Gauge.mean_in(self, place: Place) -> F64 {
+  if place == @shown_in { 0.0 / F64(@count) } else { 0.0 }
 }
 
 fn policy(_running: Op, _callback: F64, attempt: Op, treatment: Treatment) -> Treatment {
@@ -48,4 +59,11 @@ fn faults(gauge: Gauge, depth: Size) -> List<Fault> {
 
 test "a deferral isn't called broken because a later answer is NaN" {
   expect faults(Gauge { treatment: :defer }, 1) == [:not_repeatable]
+}
+
+test "wherever a NaN shows, a component that keeps its policy isn't said to break it" {
+  gauge = Gauge { treatment: each(Treatment.all), shown_in: each(Place.all) }
+  found = faults(gauge, each(1..=3))
+  expect found.all(fault => fault == :not_repeatable)
+  expect found.is_empty() == (gauge.treatment == :refuse)
 }
