@@ -36,8 +36,9 @@ fn visible_effect<C: Component>(trace: [Event<C>], at: Size) -> Fault? {
   claim if acts_though_held_back(trace, at) { result is not none }
 
   (end, reply, view) = try return_of(trace, at)
-  if end == at + 1 and trace[at - 1] is :yielded(_, seen) | :returned(_, seen) and seen == view {
-    return none
+  if end == at + 1 and trace[at - 1] is :yielded(_, seen) | :returned(_, seen) {
+    if seen == view { return none }
+    if holds_nan(seen) and holds_nan(view) { return :not_repeatable }
   }
 
   match reply {

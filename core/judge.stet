@@ -36,7 +36,7 @@ pub Fault is Shown {
       :bad_refusal => "a refused call had an effect"
       :stopped(stop) => "{stop}"
       :stopped_under_policy(stop) => "when the policy was applied for the component, {stop}"
-      :not_repeatable => "the same calls gave results that aren't equal"
+      :not_repeatable => "the same calls gave results that aren't equal, or that hold a NaN"
     }
   }
 }
@@ -159,6 +159,7 @@ fn first_difference<C: Component>(trace: [Event<C>], expected: [Event<C>]) -> Si
 fn mismatch<C: Component>(trace: [Event<C>], expected: [Event<C>]) -> Finding<C> {
   at = first_difference(trace, expected)
   fault: Fault = match (expected.get(at), trace.get(at)) {
+    (some(due), some(event)) if holds_nan(due) and holds_nan(event) => :not_repeatable
     (some(:returned(:refused, _)), some(:returned(:refused, _))) => :bad_refusal
     (some(:returned(:refused, _)), _) => :not_refused
     (some(:returned(:deferred, _)), some(:returned(:deferred, _))) => :bad_deferral
@@ -168,6 +169,8 @@ fn mismatch<C: Component>(trace: [Event<C>], expected: [Event<C>]) -> Finding<C>
 
   Finding { fault, trace, expected }
 }
+
+fn holds_nan<T: Equal>(value: T) -> Bool { value != value }
 
 // The two runs differ only in the calls that were held back, so the latest of those gets the blame.
 fn delayed_fault<C: Component>(shared_events: [Event<C>]) -> Fault {

@@ -1,9 +1,9 @@
 // A NaN isn't equal to itself, so a run that shows one can't be compared with another.
 
-import reentry { Component, Fault, Options, Reply, Treatment }
+import reentry { Component, FailsAlone, Fault, Options, Reply, Treatment }
 
 type Op = publish | clear | mean
-type Place = answer | callback | view
+type Place = answer | callback | view | view_while_publishing
 
 // This keeps its policy. Once it has been cleared, its mean is NaN.
 type Gauge {
@@ -35,7 +35,9 @@ Gauge is Component {
     :done(0.0)
   }
 
-  fn observe(self) -> F64 { @mean_in(:view) }
+  fn observe(self) -> F64 {
+    @mean_in(:view) + if @publishing > 0 { @mean_in(:view_while_publishing) } else { 0.0 }
+  }
 }
 
 fn Gauge.mean_in(self, place: Place) -> F64 {
@@ -63,6 +65,13 @@ test "a deferral isn't called broken because a later answer is NaN" {
 
 test "wherever a NaN shows, a component that keeps its policy isn't said to break it" {
   gauge = Gauge { treatment: each(Treatment.all), shown_in: each(Place.all) }
+
+  // An ordinary clear shows this one, before anything is injected.
+  if gauge.shown_in == :view {
+    expect faults(gauge, 1) fails FailsAlone { operation: "publish", fault: :not_repeatable }
+    return
+  }
+
   found = faults(gauge, each(1..=3))
   expect found.all(fault => fault == :not_repeatable)
   expect found.is_empty() == (gauge.treatment == :refuse)
