@@ -40,6 +40,11 @@ test "a refused call mustn't change the observed state" {
   expect found.expected[3] == :returned(:refused, [1, 2])
 }
 
+test "a call that yields before it's refused or deferred isn't said to have been let in" {
+  expect finding(:refusing_too_late, :refuse, [(2, :emit)])?.fault == :bad_refusal
+  expect finding(:deferring_and_applying, :defer, [(2, :emit)])?.fault == :bad_deferral
+}
+
 test "a refusal that drops the guard is found by a second call" {
   expect finding(:refusing_and_unlocking, :refuse, one_call) is none
   expect finding(:refusing_and_unlocking, :refuse, two_calls)?.fault == :not_refused
