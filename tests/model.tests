@@ -296,6 +296,27 @@ test "counts and verdicts match the model" (
   }
 }
 
+// Whether a failure's trace shows what its fault says.
+fn is_borne_out(failure: reentry.Failure<Machine>) -> Bool {
+  var calls = 0, replies = List<Reply<Int>>(), own_reply: Reply<Int>? = none
+  for event in failure.trace {
+    if event is :called(_) { calls += 1 }
+    :returned(reply, _) = event else continue
+    replies.push(reply)
+    if calls > failure.calls.size and own_reply is none { own_reply = reply }
+  }
+
+  match failure.fault {
+    :not_refused => own_reply != :refused
+    :not_deferred => own_reply != :deferred
+    :not_allowed => own_reply is some(:refused | :deferred)
+    :bad_refusal => replies.has(:refused)
+    :bad_deferral => replies.has(:deferred)
+    :no_ordering => true
+    :stopped(_) | :stopped_under_policy(_) | :not_repeatable => false
+  }
+}
+
 fn expect_blame_as_in_model(design: Design, flaw: Flaw, calls: Small) {
   var model = Model { design, flaw, depth: calls, calls, orderings: :linearizable }
   for outer in ops { model.visit(outer, [], true) }
@@ -310,7 +331,10 @@ fn expect_blame_as_in_model(design: Design, flaw: Flaw, calls: Small) {
     reported = pair.failure?.calls.size else calls + 1
     expect reported <= (model.fewest_failing_calls.get(key) else calls + 1)
     expect reported >= (model.fewest_suspect_calls.get(key) else calls + 1)
-    if pair.failure is some(failure) { expect failure.calls.last()?.operation == pair.attempt }
+    if pair.failure is some(failure) {
+      expect failure.calls.last()?.operation == pair.attempt
+      expect is_borne_out(failure)
+    }
   }
 }
 
