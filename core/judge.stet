@@ -158,8 +158,11 @@ fn first_difference<C: Component>(trace: [Event<C>], expected: [Event<C>]) -> Si
 // Names the fault by the first place where two different traces part.
 fn mismatch<C: Component>(trace: [Event<C>], expected: [Event<C>]) -> Finding<C> {
   at = first_difference(trace, expected)
-  fault: Fault = match (expected.get(at), trace.get(at)) {
-    (some(due), some(event)) if holds_nan(due) and holds_nan(event) => :not_repeatable
+
+  // The call that's under way there may yield before it replies.
+  ending = trace[at..].first_where(event => event is :returned(_, _))
+  fault: Fault = match (expected.get(at), ending) {
+    (some(due), _) if holds_nan(due) and holds_nan(trace.get(at)) => :not_repeatable
     (some(:returned(:refused, _)), some(:returned(:refused, _))) => :bad_refusal
     (some(:returned(:refused, _)), _) => :not_refused
     (some(:returned(:deferred, _)), some(:returned(:deferred, _))) => :bad_deferral
