@@ -74,3 +74,14 @@ test "a deferred call that's made again along with the next one is reported" {
   expect found.trace.last() == :returned(:done(0), 3)
   expect found.expected.last() == :returned(:done(0), 2)
 }
+
+test "a refusal or a deferral is safe only if it leaves nothing for the next nested call" {
+  (treatment, leaves) = (each(Treatment.defer, :refuse), each(Leftover.all))
+  found = failure(Tally { treatment, leaves, guarded_listener: each(0, 1) })
+  if leaves == :nothing or (leaves == :its_queue and treatment == :refuse) {
+    expect found is none
+  } else {
+    expect found?.fault == if treatment == :defer { :bad_deferral } else { :bad_refusal }
+    expect found?.calls.size == 1
+  }
+}
