@@ -29,6 +29,8 @@
 - After each injection, every listed operation is tried once more as an ordinary call, and has to
   behave as it would have after the matching ordinary calls. If it's stopped both times, its
   callbacks and states until then have to match, or if both ran out of time, those that both reached.
+- An injection with a refused or deferred call is also made a second time, from the state that it
+  left. That has to go as it would have if the first had kept the policy. It isn't counted as tried.
 - An injection that fails, even by a panic, is still extended by further calls.
 - Once the budget turns away an injection into an operation, all of that operation's pairs that
   aren't unsafe are undecided.

@@ -99,7 +99,7 @@ fn Judge.compare_held_back(
       return Finding { fault: :bad_deferral, trace: run.trace }
     }
 
-    return @compare_runs(run, due)
+    return @compare_runs(script, run, due)
   }
 
   if are_alike(actual, expected, through_reply) { return none }

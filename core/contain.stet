@@ -71,9 +71,10 @@ pub fn contain<C: Component>(
       var trace = Progress<C>.trace()
 
       // A call may have been stopped before it got to an opening of its own.
-      if trace.is_empty() {
+      begun = trace.count(event => event is :called(_))
+      if begun == 0 {
         trace.push(:called(script.outer))
-      } else if script.injected.first_where(call => call.at == trace.size) is some(call) {
+      } else if script.injected.get(begun - 1) is some(call) and call.at == trace.size {
         trace.push(:called(call.operation))
       }
 

@@ -13,6 +13,13 @@ test "a panic stops only its run, and the trace and openings before it are kept"
   expect openings.map(opening => opening.at) == [2, 4]
 }
 
+test "a stopped run's trace has no call that came after one with no opening" {
+  sim.allow_panics(1)
+  script = emit_with([(2, :unsubscribe(1)), (3, :count), (4, :count)])
+  (outcome, _) = contain(Bus { style: :stale_size }, script, none, limits)
+  expect outcome.trace().last() == :returned(:done(0), [2])
+}
+
 test "each call in the script adds to the yields that are allowed" {
   (outcome, _) = contain(Bus { style: :live }, emit_with([(2, :emit)]), none, limits)
   expect outcome is :finished(_)

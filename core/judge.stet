@@ -4,7 +4,8 @@
 // - That in turn has to match an ordering of ordinary calls, which covers those that are allowed.
 //
 // Each also compares one more ordinary call of every operation, because damage such as a busy flag
-// that's left set, or a deferred call that stays in its queue, only shows in the next call.
+// that's left set, or a deferred call that stays in its queue, only shows in the next call. The
+// first repeats the injection too, since such a queue may not be read until another call joins it.
 
 part blame
 
@@ -56,7 +57,7 @@ pub data Judge<C: Component> {
   limits: RunLimits,
 }
 
-// The traces of one ordinary call from two states that should have been alike.
+// The traces of two runs that should have been alike.
 type Difference<C: Component> { actual: List<Event<C>>, expected: List<Event<C>> }
 
 // How a script's run ended, the openings that it reached, and what's wrong with it, if anything.
@@ -95,13 +96,26 @@ fn Judge.compare_with_policy(self, script: Script<C>, actual: Run<C>) -> Finding
 
   if ideal.turned_away { return Finding { fault: :not_allowed, trace: actual.trace } }
 
-  @compare_runs(actual, ideal) else @compare_with_orderings(ideal)
+  @compare_runs(script, actual, ideal) else @compare_with_orderings(ideal)
 }
 
-fn Judge.compare_runs(self, actual: Run<C>, expected: Run<C>) -> Finding<C>? {
+fn Judge.compare_runs(self, script: Script<C>, actual: Run<C>, expected: Run<C>) -> Finding<C>? {
   if actual.trace != expected.trace { return mismatch(actual.trace, expected.trace) }
-  later = try @later_difference(actual.end_state, expected.end_state)
-  mismatch(actual.trace + later.actual, expected.trace + later.expected)
+  var found = @later_difference(actual.end_state, expected.end_state)
+  if found is none and actual.turned_away {
+    found = @play_from_both(script, actual.end_state, expected.end_state)
+  }
+
+  later = try found
+  Finding {
+    fault: if part_at_nans(later.actual, later.expected) {
+      :not_repeatable
+    } else {
+      delayed_fault(actual.trace)
+    },
+    trace: actual.trace + later.actual,
+    expected: expected.trace + later.expected,
+  }
 }
 
 fn Judge.compare_with_orderings(self, run: Run<C>) -> Finding<C>? {
@@ -124,15 +138,24 @@ fn Judge.compare_with_orderings(self, run: Run<C>) -> Finding<C>? {
 
 fn Judge.later_difference(self, actual_state: C, expected_state: C) -> Difference<C>? {
   for operation in @follow_ups {
-    script = Script<C> { outer: operation }
-    (actual, _) = contain(actual_state, script, none, @limits)
-    (expected, _) = contain(expected_state, script, none, @limits)
-    if are_alike(actual, expected) { continue }
-    at = first_difference(actual.trace(), expected.trace())
-    return Difference { actual: worth_showing(actual, at), expected: worth_showing(expected, at) }
+    found = @play_from_both(Script<C> { outer: operation }, actual_state, expected_state)
+    if found is not none { return found }
   }
 
   none
+}
+
+fn Judge.play_from_both(
+  self,
+  script: Script<C>,
+  actual_state: C,
+  expected_state: C,
+) -> Difference<C>? {
+  (actual, _) = contain(actual_state, script, none, @limits)
+  (expected, _) = contain(expected_state, script, none, @limits)
+  if are_alike(actual, expected) { return none }
+  at = first_difference(actual.trace(), expected.trace())
+  Difference { actual: worth_showing(actual, at), expected: worth_showing(expected, at) }
 }
 
 // A run that kept yielding would fill the report, so a stopped one ends with event number `at`.
@@ -162,7 +185,7 @@ fn mismatch<C: Component>(trace: [Event<C>], expected: [Event<C>]) -> Finding<C>
   // The call that's under way there may yield before it replies.
   ending = trace[at..].first_where(event => event is :returned(_, _))
   fault: Fault = match (expected.get(at), ending) {
-    (some(due), _) if holds_nan(due) and holds_nan(trace.get(at)) => :not_repeatable
+    _ if part_at_nans(trace, expected) => :not_repeatable
     (some(:returned(:refused, _)), some(:returned(:refused, _))) => :bad_refusal
     (some(:returned(:refused, _)), _) => :not_refused
     (some(:returned(:deferred, _)), some(:returned(:deferred, _))) => :bad_deferral
@@ -171,6 +194,12 @@ fn mismatch<C: Component>(trace: [Event<C>], expected: [Event<C>]) -> Finding<C>
   }
 
   Finding { fault, trace, expected }
+}
+
+// Whether two traces part where both hold a NaN, so that they may really be the same.
+fn part_at_nans<C: Component>(trace: [Event<C>], expected: [Event<C>]) -> Bool {
+  at = first_difference(trace, expected)
+  holds_nan(trace.get(at)) and holds_nan(expected.get(at))
 }
 
 fn holds_nan<T: Equal>(value: T) -> Bool { value != value }

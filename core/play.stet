@@ -16,7 +16,8 @@ pub data Opening { at: Size, depth: Size, yields: Size, last_ruling: Ruling }
 // If a call has a `ruling`, the player applies that, with or without a policy.
 pub data Injected<C: Component> { at: Size, operation: C.Operation, ruling: Ruling? = none }
 
-// The injected calls are in the order that they begin. With none, this is an ordinary call.
+// The injected calls are in the order that they begin. With none, this is an ordinary call. If a
+// run has no opening for one, neither that call nor any later one is made.
 pub data Script<C: Component> { outer: C.Operation, injected: List<Injected<C>> = [] }
 
 // A call that reached the component, and what came of it. `callbacks` has only its own yields.
