@@ -101,6 +101,12 @@ fn lock_fault(peek_flaw: PeekFlaw, treatment: Treatment, lock_flaw: LockFlaw) ->
 
   failure = try report.pair(:open, :lock)?.failure
   expect failure.calls.map(call => (Int(call.depth), call.operation)) == [(1, :peek), (2, :lock)]
+
+  // Each of these faults shows within a few events, however long the run goes on.
+  if peek_flaw == :keeps_yielding {
+    expect failure.trace.size <= 7 and failure.expected.size <= 7
+  }
+
   failure.fault
 }
 
