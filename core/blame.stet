@@ -25,8 +25,10 @@ pub fn Judge.blame(self, script: Script<C>, run: Examined<C>, fails_without_it: 
   // Orderings are only compared once every call is known to have been treated properly.
   if finding.fault == :no_ordering { return none }
   at = script.injected[script.injected.size - 1].at
-  trace = run.outcome.trace()
-  if visible_effect(trace, at) is some(fault) { return Finding { fault, trace } }
+  if visible_effect(run.outcome.trace(), at) is some(fault) {
+    return found_by_reply(fault, run.outcome, at)
+  }
+
   @judge_last_call(script, run, at)
 }
 
@@ -53,7 +55,7 @@ fn Judge.judge_last_call(self, script: Script<C>, run: Examined<C>, at: Size) ->
   if @due_ruling(script, run.outcome.trace(), at) is some(ruling) {
     if ruling != :allow { return @compare_held_back(script, run.outcome, ruling) }
     if reply is not some(:refused | :deferred) { return none }
-    return Finding { fault: :not_allowed, trace: run.outcome.trace() }
+    return found_by_reply(:not_allowed, run.outcome, at)
   }
 
   // With no ruling to go by, the call is held to the component's own reply.
@@ -103,12 +105,19 @@ fn Judge.compare_held_back(
   }
 
   if are_alike(actual, expected, through_reply) { return none }
-  mismatch(actual.trace(), expected.trace())
+  shown = difference_of(actual, expected)
+  mismatch(shown.actual, shown.expected)
+}
+
+// A finding that's plain once the last call, which is event number `at`, has replied.
+fn found_by_reply<C: Component>(fault: Fault, outcome: Outcome<C>, at: Size) -> Finding<C> {
+  (end, _, _) = return_of(outcome.trace(), at) else panic("the call has replied")
+  Finding { fault, trace: worth_showing(outcome, end) }
 }
 
 // Returns the reply to the last call, which is event number `at`, with its own number and the state
 // after it. It's none if the call never returned.
-fn return_of<C: Component>(trace: [Event<C>], at: Size) -> (Int, Reply<C.Answer>, C.View)? {
+fn return_of<C: Component>(trace: [Event<C>], at: Size) -> (Size, Reply<C.Answer>, C.View)? {
   for end, event in trace {
     if end > at and event is :returned(reply, view) { return (end, reply, view) }
   }

@@ -153,7 +153,10 @@ fn Judge.play_from_both(
 ) -> Difference<C>? {
   (actual, _) = contain(actual_state, script, none, @limits)
   (expected, _) = contain(expected_state, script, none, @limits)
-  if are_alike(actual, expected) { return none }
+  if are_alike(actual, expected) { none } else { difference_of(actual, expected) }
+}
+
+fn difference_of<C: Component>(actual: Outcome<C>, expected: Outcome<C>) -> Difference<C> {
   at = first_difference(actual.trace(), expected.trace())
   Difference { actual: worth_showing(actual, at), expected: worth_showing(expected, at) }
 }
