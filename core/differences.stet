@@ -1,0 +1,67 @@
+// Finds where two runs part, and names the fault that shows there.
+
+part of judge
+
+// The traces of two runs that should have been alike.
+type Difference<C: Component> { actual: List<Event<C>>, expected: List<Event<C>> }
+
+fn difference_of<C: Component>(actual: Outcome<C>, expected: Outcome<C>) -> Difference<C> {
+  at = first_difference(actual.trace(), expected.trace())
+  Difference { actual: worth_showing(actual, at), expected: worth_showing(expected, at) }
+}
+
+// A run that kept yielding would fill the report, so a stopped one ends with event number `at`.
+fn worth_showing<C: Component>(outcome: Outcome<C>, at: Size) -> [Event<C>] {
+  if outcome is :finished(_) { outcome.trace() } else { outcome.trace().first_items(at + 1) }
+}
+
+// Whether two runs went the same way. Two that ran out of time needn't get equally far, as long as
+// both have the first `needed` events.
+fn are_alike<C: Component>(actual: Outcome<C>, expected: Outcome<C>, needed: Int = 0) -> Bool {
+  (:stopped(:out_of_time, trace), :stopped(:out_of_time, due)) =
+    (actual, expected) else return actual.trace() == expected.trace()
+  reached = max(min(trace.size, due.size), needed)
+  trace.first_items(reached) == due.first_items(reached)
+}
+
+fn first_difference<C: Component>(trace: [Event<C>], expected: [Event<C>]) -> Size {
+  var at = 0
+  while at < trace.size and at < expected.size and trace[at] == expected[at] { at += 1 }
+  at
+}
+
+// Names the fault by the first place where two different traces part.
+fn mismatch<C: Component>(trace: [Event<C>], expected: [Event<C>]) -> Finding<C> {
+  at = first_difference(trace, expected)
+
+  // The call that's under way there may yield before it replies.
+  ending = trace[at..].first_where(event => event is :returned(_, _))
+  fault: Fault = match (expected.get(at), ending) {
+    _ if part_at_nans(trace, expected) => :not_repeatable
+    (some(:returned(:refused, _)), some(:returned(:refused, _))) => :bad_refusal
+    (some(:returned(:refused, _)), _) => :not_refused
+    (some(:returned(:deferred, _)), some(:returned(:deferred, _))) => :bad_deferral
+    (some(:returned(:deferred, _)), _) => :not_deferred
+    else => delayed_fault(trace[..at])
+  }
+
+  Finding { fault, trace, expected }
+}
+
+// Whether two traces part where both hold a NaN, so that they may really be the same.
+fn part_at_nans<C: Component>(trace: [Event<C>], expected: [Event<C>]) -> Bool {
+  at = first_difference(trace, expected)
+  holds_nan(trace.get(at)) and holds_nan(expected.get(at))
+}
+
+fn holds_nan<T: Equal>(value: T) -> Bool { value != value }
+
+// The two runs differ only in the calls that were held back, so the latest of those gets the blame.
+fn delayed_fault<C: Component>(shared_events: [Event<C>]) -> Fault {
+  for event in reverse shared_events {
+    if event is :returned(:refused, _) { return :bad_refusal }
+    if event is :returned(:deferred, _) { return :bad_deferral }
+  }
+
+  :not_repeatable
+}
