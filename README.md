@@ -74,7 +74,7 @@ running operation is paused at a callback. If several are running, the strictest
 | Treatment | The component has to |
 |-|-|
 | `:allow` | Run the call. Every call's answer and callbacks, and the final state, must match a permitted ordering of ordinary calls. |
-| `:defer` | Reply `:deferred` with no visible effect, and carry the call out exactly once, after the outer operation's own steps and before that returns. |
+| `:defer` | Reply `:deferred` with no visible effect, and carry the call out exactly once, after the outer operation's own steps and before that returns. Calls that wait for the same operation go in the order that they were made. |
 | `:refuse` | Reply `:refused`, and go on as if the call had never been made. |
 
 **Options** are passed as in `reentry.Options { depth: 3 }`.

@@ -33,7 +33,8 @@ pub Fault is Shown {
       :not_deferred => "a call that should have been deferred wasn't"
       :not_refused => "a call that should have been refused wasn't"
       :no_ordering => "no permitted ordering of ordinary calls gives these results"
-      :bad_deferral => "a deferred call didn't take effect exactly once, after the outer operation"
+      :bad_deferral =>
+        "a deferred call didn't take effect exactly once and in turn, after the outer operation"
       :bad_refusal => "a refused call had an effect"
       :stopped(stop) => "{stop}"
       :stopped_under_policy(stop) => "when the policy was applied for the component, {stop}"
