@@ -51,6 +51,14 @@ pub data Report<C: Component> { rows: List<List<Pair<C>>>, left_over: LeftOver }
 
 // Returns none unless `outer` was listed as an operation, and `attempt` as an attempt.
 pub fn Report.pair(self, outer: C.Operation, attempt: C.Operation) -> Pair<C>? {
+  claim (result is none)
+    == @rows.all(row => row.all(pair => pair.outer != outer or pair.attempt != attempt))
+  claim if result is some(found) {
+    found.outer == outer
+      and found.attempt == attempt
+      and @rows.any(row => row.any(pair => identical(pair, found)))
+  }
+
   @pairs().first_where(pair => pair.outer == outer and pair.attempt == attempt)
 }
 
