@@ -72,6 +72,8 @@ pub type Exploration<C: Component> {
     }
   }
   claim @rows.sum(row => row.sum(pair => pair.tried)) == max(@runs.size - @outers.size, 0)
+  // Each outer operation passed with nothing injected.
+  claim every made in @runs { made.run.finding is none or not made.route.steps.is_empty() }
   // A pair has a failure if its attempt made a passing run fail.
   claim every made in @runs {
     if made.run.finding is not none and made.route.steps.last() is some(last) {

@@ -59,6 +59,29 @@ pub proof fn a_safe_report_hides_nothing<C: Component>(exploration: Exploration<
   claim exploration.search.left_over.over_budget == 0
 }
 
+// Even if other pairs are unsafe, no run fails whose calls are all of pairs that aren't.
+pub proof fn safe_calls_pass_together<C: Component>(exploration: Exploration<C>, number: Int) {
+  require 0 <= number < exploration.runs.size
+
+  spec made = exploration.runs[number]
+
+  require made.route.steps.all(
+    step => exploration.rows[made.route.outer][step.attempt].verdict() != :unsafe
+  )
+
+  claim made.run.finding is none
+
+  decreases made.route.steps.size
+
+  if made.route.steps.last() is some(last)
+      and exploration.runs.find_where(
+        parent => parent.run.finding is not none
+          and made.route == parent.route.then(last.at, last.attempt)
+      ) is some(earlier) {
+    safe_calls_pass_together(exploration, earlier)
+  }
+}
+
 // If every run passed, no pair is called unsafe.
 pub proof fn passing_runs_are_not_blamed<C: Component>(exploration: Exploration<C>) {
   require every made in exploration.runs { made.run.finding is none }
