@@ -98,3 +98,10 @@ test "a run that's within max_yields has an ordering, though one call took most 
   options = Options { depth: 1 }
   expect reentry.check(Chime { long: 1500 }, [:work], [:poke], allow_all, options).is_safe()
 }
+
+test "a depth beyond the model's is kept too" {
+  // With one attempt that yields once, the Catalan numbers count the injections of each size.
+  report = reentry.check(Chime { long: 1 }, [:work], [:poke], allow_all, Options { depth: 8 })
+  expect report.is_safe() and report.tried() == 1 + 2 + 5 + 14 + 42 + 132 + 429 + 1430
+  expect report.left_over.over_depth == 1
+}
