@@ -1,27 +1,36 @@
 # Notes
 
 ## Open questions
+- **May the number of calls in an injection be limited?** The spec only names a depth and a budget,
+  but a callback can make any number of calls in turn, so no check would ever finish. The option
+  `calls` limits them, and defaults to `depth`. So at depth 1, a queue that only holds one deferred
+  call is called safe. A larger default would find that, and use up the budget sooner.
 - **What does "any left over are counted" cover?** An injection's yields are only known once it has
   run. So the counts are of the injections that were found and not tried, which are those one call
   longer than a run that was made. What lies behind them can't be counted.
 - **Which is "the outer operation" when several are in progress?** A deferred call waits for the
-  outermost one whose policy defers it.
+  outermost one whose policy defers it. A component that waits for one further out is unsafe.
 - **In what order do deferred calls take effect?** In the order that they were made. A component
-  that uses another order is unsafe wherever the order shows.
+  that uses another order is unsafe wherever the order shows, even with `:any_order`.
 - **What is a "pair"?** An outer operation, and a call that's attempted at any depth inside it.
 - **Which calls are blamed in a run that already fails?** Those that are themselves treated wrongly:
   refused or deferred against the policy or with the wrong effect, or let in against it. An allowed
-  call that runs isn't, though its run matches no ordering. Once an earlier call has visibly broken
-  the policy, a later one is only held to its own reply, and if that's `:deferred`, it may wait for
-  any operation that it's inside, if the component would let it in once that has returned.
+  call that runs isn't, even if its run matches no ordering or it panics. Once an earlier call has
+  visibly broken the policy, a later one is only held to its own reply, and if that's `:deferred`, it
+  may wait for any operation that it's inside, if the component would let it in once that has
+  returned. A deferred call that's lost is blamed even if an earlier call jammed the queue.
+- **Is a NaN the same result as another NaN?** Results are compared by `==`, so it isn't, and a sound
+  component that shows one is unsafe, with the fault `:not_repeatable`. Comparing how they print
+  would pass it, but could hide a real difference.
 
 ## Rules that must always hold
-1. Every injection that I can reach within my depth and budget is tried, and none is tried twice.
+1. Every injection that I can reach within my depth, calls and budget is tried, and none is tried twice.
 2. What's left over is counted, and a pair that the budget cut short is never called safe.
 3. A refused call that changes the observed state is reported.
 4. A deferred call is reported unless it takes effect exactly once, after the outer operation.
-5. An allowed call is safe only if some permitted ordering of ordinary calls gives the same results.
-6. A component that keeps its policy is never called unsafe.
+5. A run passes only if some permitted ordering of ordinary calls gives the same results, and every
+   run whose calls are all safe passes.
+6. A component that keeps its policy is never called unsafe, unless it shows a NaN or a limit stops it.
 7. Every unsafe pair comes with the nested call that fails, even if it makes my component panic.
 
 ## Other rules
@@ -37,3 +46,6 @@
 - An injection that's ruled out in several ways is counted once: by depth, then calls, then budget.
 - An operation or an attempt that's listed twice is tried once.
 - An outer operation that replies `:refused` or `:deferred` with nothing injected fails the check.
+- While a deferred call is carried out, the policy is asked about it as the running operation, and no
+  longer about the one that it waited for.
+- An ordering doesn't match if one of its ordinary calls panics or outlasts `max_time`.

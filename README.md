@@ -62,7 +62,7 @@ and then mends it by deferring and refusing calls.
 `attempts` are the calls that a callback may make.
 
 **A component** has two methods. Its types need `==` and have to be printable, so wrap an optional
-answer in a variant of your own.
+answer in a variant of your own. Do the same for a float that may be NaN, which isn't equal to itself.
 - `run` takes an operation's steps, and calls `yield` wherever it would call outside code, with a
   value that says who is called and with what. It replies `:done(answer)`, `:deferred` or `:refused`.
   An ordinary error, such as "not enough money", is an answer. `run` has to do the same every time.
@@ -95,8 +95,8 @@ one. Its `verdict()` is one of these:
 
 | Verdict | Meaning |
 |-|-|
-| `:safe` | Within `depth` and `calls`, that attempt was never treated wrongly, and never made a passing run fail. |
-| `:unsafe` | It was, or it did. `pair.failure` has the `fault`, the `trace`, and the nested `calls`, of which the last is the one that fails. |
+| `:safe` | Within `depth` and `calls`, that attempt never made a passing run fail, and wasn't found to be treated wrongly in one that already failed. It may still fail after a call that's unsafe. |
+| `:unsafe` | It did, or it was. `pair.failure` has the `fault`, the `trace`, and the nested `calls`, of which the last is the one that fails. |
 | `:undecided` | Nothing failed, but the budget ran out. |
 | `:unreachable` | Nothing could be injected, as when the outer operation never yields. |
 
@@ -106,16 +106,23 @@ counts the injections, and `report.left_over` counts those that were found and n
 
 A nested call that makes a passing run panic or hang is unsafe. Such a stop is also logged, and
 fails a Stet test unless that calls `sim.allow_panics`. An injection that fails without its last
-call too may be played several times, so it can be stopped more than once. `check` itself fails with
-`FailsAlone` if an operation goes wrong with nothing injected, and with `Canceled` if its task is
-canceled.
+call too may be played several times, so it can be stopped more than once.
+
+To find hidden damage, each listed call is made once more after every injection, and an injection
+with a refused or deferred call is repeated. Those runs can be stopped too, so a listed call that
+hangs by itself costs several times `max_time` for each injection. Damage that takes longer to show
+is missed.
+
+`check` itself fails with `FailsAlone` if an operation goes wrong with nothing injected, and with
+`Canceled` if its task is canceled.
 
 A million injections into the demo's emitter take about 20 seconds and under 40 MB.
 
 ## What's proved and what's tested
 
 The proofs are for any component that meets the trait, and for checks that return a report. They
-take a run's trace and its opportunities as the package recorded them.
+take a run's trace and its opportunities as the package recorded them. It's only tested that `check`
+fails just when it should, that it returns the proved table and counts unchanged, and how they print.
 
 **Which injections are tried**
 - Proved: take any run that `check` makes, any opportunity after that run's calls that's within
@@ -133,14 +140,16 @@ take a run's trace and its opportunities as the package recorded them.
   injections failed.
 - Proved: if a report is safe, something was tried, every run passed, and the budget turned nothing
   away.
+- Proved: even if some pairs are unsafe, every run whose calls are all of other pairs passed.
+- Proved: `report.pair` finds the pair that was asked for, if there is one.
 - Only tested: what a failure holds, which is its fault, its trace and its nested calls.
 
 **Refused and deferred calls**
 - Proved: if an injection's last call is refused or deferred, but yields or changes the observed
   state before it replies, its pair is unsafe. That holds even if the run fails without that call,
   or panics afterward. No run passes with such a call anywhere in it.
-- Proved: the strictest treatment wins, and a deferred call is assigned to the outermost operation
-  that defers it.
+- Proved: of the policy's answers, the strictest wins, and the first that defers says which operation
+  the call waits for. It's only tested that each running operation is asked, outermost first.
 - Only tested: that a call with the wrong treatment is reported, as is a refusal whose effect comes
   later, and a deferred call that's early, lost, repeated or reordered. An effect that shows in no
   callback, answer or observed state can't be seen at all.
@@ -149,9 +158,9 @@ take a run's trace and its opportunities as the package recorded them.
 - Proved: an ordering that's found has each call once and keeps the order that `orderings` asks for.
   Made as ordinary calls, each from the state that the last one left, they gave the same callbacks
   and answers.
-- Only tested: that a run fails unless one is found, that the final state and the calls after it
-  match too, and that one is found whenever it exists. So it's only tested that a sound component is
-  never called unsafe.
+- Only tested: the record of when each call ran and whether it was deferred, that a run fails unless
+  an ordering is found, that the final state and the calls after it match too, and that one is found
+  whenever it exists. So it's only tested that a sound component is never called unsafe.
 
 **Checked at run time:** that a run's opportunities come in order, and some indexes and counters.
 These would panic on a bug in the package.
@@ -160,4 +169,4 @@ These would panic on a bug in the package.
 tries every permutation (tests/model.tests). Its components are generated, and either keep a
 generated policy or break a refusal or a deferral in one of eight ways. Hand-written components
 cover 15 sound and faulty event buses, mistreated calls in runs that already fail, damage that only
-a later call shows, panics and endless loops.
+a later call or a second injection shows, NaNs, panics, endless loops and endless waits.

@@ -66,8 +66,8 @@ pub fn Report.pairs(self) -> List<Pair<C>> { @rows.flat_map(row => row) }
 
 pub fn Report.tried(self) -> Int { @rows.sum(row => row.sum(pair => pair.tried)) }
 
-// Whether every injection within the depth was tried and passed. It's false if there were none, so
-// that a component which forgets to yield doesn't pass.
+// Whether every injection within the options' `depth` and `calls` was tried and passed. It's false
+// if there were none, so that a component which forgets to yield doesn't pass.
 pub fn Report.is_safe(self) -> Bool {
   spec is_clean = @rows.all(row => row.all(pair => pair.failure is none and not pair.is_cut_short))
 
