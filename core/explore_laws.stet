@@ -40,6 +40,7 @@ pub proof fn misses_nothing<C: Component>(
     adds_call(next.run.script, script, opening.at, exploration.attempts[attempt])
   }
 
+  // The opening is within the bounds, so its route was queued, and the run of it adds that call.
   route = made.route.then(opening.at, attempt)
   prove exploration.search.has_queued(made.route, made.run.openings)
   prove made.route.limit(opening, bounds) == :budget
