@@ -16,28 +16,28 @@
 - **Which calls are blamed in a run that already fails?** Those that are themselves treated wrongly:
   refused or deferred against the policy or with the wrong effect, or let in against it. An allowed
   call that runs isn't, even if its run matches no ordering or it panics. Once an earlier call has
-  visibly broken the policy, a later one is only held to its own reply, and if that's `:deferred`, it
-  may wait for any operation that it's inside, if the component would let it in once that has
+  visibly broken the policy, a later one is only held to its own reply, and if that's `:deferred`,
+  it may wait for any operation that it's inside, if the component would let it in once that has
   returned. A deferred call that's lost is blamed even if an earlier call jammed the queue.
-- **Is a NaN the same result as another NaN?** Results are compared by `==`, so it isn't, and a sound
-  component that shows one is unsafe, with the fault `:not_repeatable`. Comparing how they print
-  would pass it, but could hide a real difference.
+- **Is a NaN the same result as another NaN?** Results are compared by `==`, so it isn't, and a
+  sound component that shows one is unsafe, with the fault `:not_repeatable`. Comparing how they
+  print would pass it, but could hide a real difference.
 
 ## Rules that must always hold
-1. Every injection that I can reach within my depth, calls and budget is tried, and none is tried twice.
-2. What's left over is counted, and a pair that the budget cut short is never called safe.
-3. A refused call that changes the observed state is reported.
-4. A deferred call is reported unless it takes effect exactly once, after the outer operation.
-5. A run passes only if some permitted ordering of ordinary calls gives the same results, and every
-   run whose calls are all safe passes.
-6. A component that keeps its policy is never called unsafe, unless it shows a NaN or a limit stops it.
+1. Every injection that I can reach within my depth, calls and budget is tried, and none is tried
+twice. 2. What's left over is counted, and a pair that the budget cut short is never called safe. 3.
+A refused call that changes the observed state is reported. 4. A deferred call is reported unless it
+takes effect exactly once, after the outer operation. 5. A run passes only if some permitted
+ordering of ordinary calls gives the same results, and every run whose calls are all safe passes. 6.
+A component that keeps its policy is never called unsafe, unless it shows a NaN or a limit stops it.
 7. Every unsafe pair comes with the nested call that fails, even if it makes my component panic.
 
 ## Other rules
 - A callback counts as an effect, so a call mustn't yield as it's being refused or deferred.
 - After each injection, every listed operation is tried once more as an ordinary call, and has to
   behave as it would have after the matching ordinary calls. If it's stopped both times, its
-  callbacks and states until then have to match, or if both ran out of time, those that both reached.
+  callbacks and states until then have to match, or if both ran out of time, those that both
+  reached.
 - An injection with a refused or deferred call is also made a second time, from the state that it
   left. That has to go as it would have if the first had kept the policy. It isn't counted as tried.
 - An injection that fails, even by a panic, is still extended by further calls.
@@ -46,6 +46,6 @@
 - An injection that's ruled out in several ways is counted once: by depth, then calls, then budget.
 - An operation or an attempt that's listed twice is tried once.
 - An outer operation that replies `:refused` or `:deferred` with nothing injected fails the check.
-- While a deferred call is carried out, the policy is asked about it as the running operation, and no
-  longer about the one that it waited for.
+- While a deferred call is carried out, the policy is asked about it as the running operation, and
+  no longer about the one that it waited for.
 - An ordering doesn't match if one of its ordinary calls panics or outlasts `max_time`.

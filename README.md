@@ -4,8 +4,9 @@ A Stet package that tests what happens when a component's callbacks call back in
 calls at every point where the component calls outside code, checks each outcome against your policy
 of allowing, deferring or refusing them, and returns a table of safe and unsafe pairs.
 
-Add it with `stet add DIR me/reentry`, where DIR is this folder. Then write `may use tasks`, indented,
-below its entry in package.stet. It runs your component in a task, so that it can report a panic.
+Add it with `stet add DIR me/reentry`, where DIR is this folder. Then write `may use tasks`,
+indented, below its entry in package.stet. It runs your component in a task, so that it can report a
+panic.
 
 ## Example
 
@@ -53,19 +54,21 @@ withdraw(7) during withdraw(7): no permitted ordering of ordinary calls gives th
     returns 7, state -4
 ```
 
-In a test, write `expect report.is_safe()`. [demo/main.stet](demo/main.stet) checks an event emitter,
-and then mends it by deferring and refusing calls.
+In a test, write `expect report.is_safe()`. [demo/main.stet](demo/main.stet) checks an event
+emitter, and then mends it by deferring and refusing calls.
 
 ## What you provide
 
-`check(start, operations, attempts, policy, options)` runs each of `operations` on a copy of `start`.
-`attempts` are the calls that a callback may make.
+`check(start, operations, attempts, policy, options)` runs each of `operations` on a copy of
+`start`. `attempts` are the calls that a callback may make.
 
 **A component** has two methods. Its types need `==` and have to be printable, so wrap an optional
-answer in a variant of your own. Do the same for a float that may be NaN, which isn't equal to itself.
+answer in a variant of your own. Do the same for a float that may be NaN, which isn't equal to
+itself.
 - `run` takes an operation's steps, and calls `yield` wherever it would call outside code, with a
-  value that says who is called and with what. It replies `:done(answer)`, `:deferred` or `:refused`.
-  An ordinary error, such as "not enough money", is an answer. `run` has to do the same every time.
+  value that says who is called and with what. It replies `:done(answer)`, `:deferred` or
+  `:refused`. An ordinary error, such as "not enough money", is an answer. `run` has to do the same
+  every time.
 - `observe` returns the state that users can see. Leave out busy flags and queues of deferred calls.
 
 **A policy** is a named function or a table. It says how to treat an attempt that's made while a
@@ -122,7 +125,8 @@ A million injections into the demo's emitter take about 20 seconds and under 40 
 
 The proofs are for any component that meets the trait, and for checks that return a report. They
 take a run's trace and its opportunities as the package recorded them. It's only tested that `check`
-fails just when it should, that it returns the proved table and counts unchanged, and how they print.
+fails just when it should, that it returns the proved table and counts unchanged, and how they
+print.
 
 **Which injections are tried**
 - Proved: take any run that `check` makes, any opportunity after that run's calls that's within
@@ -148,8 +152,9 @@ fails just when it should, that it returns the proved table and counts unchanged
 - Proved: if an injection's last call is refused or deferred, but yields or changes the observed
   state before it replies, its pair is unsafe. That holds even if the run fails without that call,
   or panics afterward. No run passes with such a call anywhere in it.
-- Proved: of the policy's answers, the strictest wins, and the first that defers says which operation
-  the call waits for. It's only tested that each running operation is asked, outermost first.
+- Proved: of the policy's answers, the strictest wins, and the first that defers says which
+  operation the call waits for. It's only tested that each running operation is asked, outermost
+  first.
 - Only tested: that a call with the wrong treatment is reported, as is a refusal whose effect comes
   later, and a deferred call that's early, lost, repeated or reordered. An effect that shows in no
   callback, answer or observed state can't be seen at all.
