@@ -14,6 +14,14 @@ pub proof fn tries_nothing_twice<C: Component>(
   spec b = exploration.runs[second].run.script
 
   claim not have_same_calls(a, b)
+
+  // Nothing is listed twice, so the same calls would have the same route, and no two runs do.
+  (one, other) = (exploration.runs[first].route, exploration.runs[second].route)
+  if have_same_calls(a, b) {
+    prove one.outer == other.outer and one.steps.size == other.steps.size
+    prove every i in 0..one.steps.size { one.steps[i] == other.steps[i] }
+    prove one == other
+  }
 }
 
 // Take any run, one of its openings that's within the bounds, and any attempt. That injection was
