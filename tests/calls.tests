@@ -1,0 +1,58 @@
+// How many calls an injection may have, and the faults that take more than one to show.
+
+import reentry { Component, LeftOver, Options, Reply, Report, Treatment, Verdict }
+
+type Op = notify | add(Int)
+
+// It defers an `add` during `notify`. If it has a `room`, it keeps only that many, the latest.
+type Counter {
+  room: Size? = none,
+  total: Int = 0,
+  is_notifying: Bool = false,
+  pending: List<Int> = [],
+}
+
+Counter is Component {
+  fn run(edit self, operation: Op, yield: fn(edit Counter, Text)) -> Reply<Int> {
+    match operation {
+      :notify => {
+        @is_notifying = true
+        yield(edit self, "listener")
+        @is_notifying = false
+        @total += replace(edit @pending, []).sum()
+      }
+      :add(amount) if @is_notifying => {
+        @pending.push(amount)
+        if @room is some(room) and @pending.size > room { _ = @pending.remove(0) }
+        return :deferred
+      }
+      :add(amount) => @total += amount
+    }
+
+    :done(0)
+  }
+
+  fn observe(self) -> Int { @total }
+}
+
+fn defer_all(_running: Op, _callback: Text, _attempt: Op) -> Treatment { :defer }
+
+fn check(counter: Counter, options: Options) -> Report<Counter> {
+  reentry.check(counter, [:notify], [:add(1)], defer_all, options)
+}
+
+// The only pair's verdict, and how many injections were tried and left over.
+fn summary<C: Component>(report: Report<C>) -> (Verdict, Int, LeftOver) {
+  (report.pairs()[0].verdict(), report.tried(), report.left_over)
+}
+
+test "a second deferred call that's lost is reported at depth 1" {
+  report = check(Counter { room: 1 }, Options { depth: 1 })
+  expect summary(report) == (:unsafe, 2, LeftOver { over_calls: 1 })
+
+  found = report.pairs()[0].failure else panic("the pair isn't unsafe")
+  expect found.fault == :bad_deferral
+  expect found.calls.map(call => (Int(call.depth), call.operation)) == [(1, :add(1)), (1, :add(1))]
+  expect found.trace.last() == :returned(:done(0), 1)
+  expect found.expected.last() == :returned(:done(0), 2)
+}
