@@ -91,12 +91,19 @@ pub fn check<C: Component>(
     },
     distinct(operations),
     distinct(attempts),
-    Bounds {
-      depth: options.depth,
-      calls: options.calls else options.depth,
-      budget: options.budget,
-    },
+    options.bounds(),
   ).report()
+}
+
+fn Options.bounds(self) -> Bounds {
+  // What's given is used as it is.
+  claim result.depth == @depth and result.budget == @budget
+  claim if @calls is some(given) { result.calls == given }
+
+  // Otherwise there are enough calls to make two in turn, and to reach the depth.
+  claim if @calls is none { result.calls >= 2 and result.calls >= @depth }
+
+  Bounds { depth: @depth, calls: @calls else @depth, budget: @budget }
 }
 
 fn distinct<T: Copy + Owned + Equal>(items: [T]) -> List<T> {

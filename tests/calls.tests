@@ -56,3 +56,15 @@ test "a second deferred call that's lost is reported at depth 1" {
   expect found.trace.last() == :returned(:done(0), 1)
   expect found.expected.last() == :returned(:done(0), 2)
 }
+
+test "a queue that's too short is reported just when the options allow a call more than it holds" {
+  (room, depth) = (each(0..=4), each(1..=4))
+  calls = each<Size?>(none, 1, 2, 3, 5)
+  allowed = calls else if depth == 1 { 2 } else { depth }
+  report = check(Counter { room }, Options { depth, calls })
+  verdict: Verdict = if room < allowed { :unsafe } else { :safe }
+  expect summary(report) == (verdict, allowed, LeftOver { over_calls: 1 })
+  if report.pairs()[0].failure is some(found) {
+    expect found.fault == :bad_deferral and found.calls.size == room + 1
+  }
+}
