@@ -85,7 +85,7 @@ running operation is paused at a callback. If several are running, the strictest
 | Option | Default | Meaning |
 |-|-|-|
 | `depth` | 2 | How deep calls may nest. |
-| `calls` | `depth` | How many calls one injection may have, whether nested or in turn. |
+| `calls` | The larger of `depth` and 2 | How many calls one injection may have, whether nested or in turn. A number that you give is used as it is, even 0 or 1. A fault that needs more calls is missed, such as a queue with room for just two when `calls` is 2. |
 | `budget` | 10,000 | How many injections to try. Those with fewer calls go first. |
 | `orderings` | `:linearizable` | A nested call may count as before or after those that it's inside, and other calls keep their order. With `:outer_first` it has to count as after. `:any_order` only keeps a deferred call after the calls that ended before it ran. |
 | `max_yields` | 1,000 | A run is stopped once it has yielded more than this for each of its calls. |

@@ -34,7 +34,8 @@ pub type Canceled = contain.Canceled
 pub data Options {
   // How deep calls may nest. At 1, nothing is injected into a nested call.
   depth: Size = 2,
-  // How many calls one injection may have, whether nested or in turn. It defaults to `depth`.
+  // How many calls one injection may have, whether nested or in turn. It defaults to the larger of
+  // `depth` and 2.
   calls: Size? = none,
   // How many injections to try.
   budget: Size = 10_000,
@@ -103,7 +104,7 @@ fn Options.bounds(self) -> Bounds {
   // Otherwise there are enough calls to make two in turn, and to reach the depth.
   claim if @calls is none { result.calls >= 2 and result.calls >= @depth }
 
-  Bounds { depth: @depth, calls: @calls else @depth, budget: @budget }
+  Bounds { depth: @depth, calls: @calls else max(@depth, 2), budget: @budget }
 }
 
 fn distinct<T: Copy + Owned + Equal>(items: [T]) -> List<T> {

@@ -54,7 +54,7 @@ test "of calls that only fail together, the last is blamed" {
 
 test "a call that makes the component panic is named, with what led up to it" {
   sim.allow_panics(1)
-  found = failure(check_emit(:stale_size, :allow, Options { depth: 1 }), :unsubscribe(1))
+  found = failure(check_emit(:stale_size, :allow, Options { depth: 1, calls: 1 }), :unsubscribe(1))
   expect found.fault == :stopped(:panicked)
   expect path(found) == [(1, 1, :unsubscribe(1))]
   expect found.trace == [:called(:emit), :yielded(1, [1, 2]), :called(:unsubscribe(1))]
@@ -66,10 +66,10 @@ test "stricter orderings refuse a listener that hears the event during which it 
 }
 
 test "a budget that's one short leaves the pairs undecided" {
-  enough = check_emit(:snapshot, :allow, Options { depth: 1, budget: 8 })
+  enough = check_emit(:snapshot, :allow, Options { depth: 1, calls: 1, budget: 8 })
   expect enough.is_safe() and enough.tried() == 8 and enough.left_over.over_budget == 0
 
-  short = check_emit(:snapshot, :allow, Options { depth: 1, budget: 7 })
+  short = check_emit(:snapshot, :allow, Options { depth: 1, calls: 1, budget: 7 })
   expect not short.is_safe() and short.tried() == 7 and short.left_over.over_budget == 1
   expect verdicts(short) == [:undecided, :undecided, :undecided, :undecided]
 }
@@ -95,7 +95,7 @@ test "an operation that's listed twice is tried once" {
   allow = treat_changes(_, _, _, :allow)
   result =
     check(Bus { style: :snapshot }, [:emit, :emit], [:count, :count], allow, Options { depth: 1 })
-  expect result.pairs().size == 1 and result.tried() == 2
+  expect result.pairs().size == 1 and result.tried() == 2 + 3  // Of one call, and of two.
 }
 
 test "an operation that fails with nothing injected fails the check" {
@@ -114,7 +114,7 @@ test "a broken refusal is printed beside what was expected" {
     attempt       during emit  during count
     subscribe(3)  UNSAFE       unreachable
 
-    Tried 1 injection. Left over: 0 past the budget, 0 past the depth and 1 past the number of calls.
+    Tried 2 injections. Left over: 0 past the budget, 0 past the depth and 1 past the number of calls.
 
     subscribe(3) during emit: a refused call had an effect
       emit

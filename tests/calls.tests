@@ -68,3 +68,42 @@ test "a queue that's too short is reported just when the options allow a call mo
     expect found.fault == :bad_deferral and found.calls.size == room + 1
   }
 }
+
+test "a number of calls that's given is used as it is, even 0 or 1" {
+  expect summary(check(Counter { room: 1 }, Options { depth: 1, calls: 1 }))
+    == (:safe, 1, LeftOver { over_calls: 1 })
+  expect summary(check(Counter { room: 1 }, Options { depth: 1, calls: 0 }))
+    == (:unreachable, 0, LeftOver { over_calls: 1 })
+}
+
+test "a sound queue is safe at any depth but 0" {
+  expect summary(check(Counter {}, Options { depth: 1 })) == (:safe, 2, LeftOver { over_calls: 1 })
+  expect summary(check(Counter {}, Options { depth: 3 })) == (:safe, 3, LeftOver { over_calls: 1 })
+  expect summary(check(Counter {}, Options { depth: 0 }))
+    == (:unreachable, 0, LeftOver { over_depth: 1 })
+}
+
+test "a budget that leaves out the second call leaves the pair undecided" {
+  report = check(Counter {}, Options { depth: 1, budget: 1 })
+  expect summary(report) == (:undecided, 1, LeftOver { over_budget: 1 })
+  expect "{report}".contains("Tried 1 injection. Left over: 1 past the budget,")
+}
+
+// It has no state, and its one operation yields once.
+type Echo {}
+
+Echo is Component {
+  fn run(edit self, _operation: Op, yield: fn(edit Echo, Text)) -> Reply<Int> {
+    yield(edit self, "listener")
+    :done(0)
+  }
+
+  fn observe(self) -> Int { 0 }
+}
+
+fn allow_all(_running: Op, _callback: Text, _attempt: Op) -> Treatment { :allow }
+
+test "at depth 1, the second call comes after the first and not inside it" {
+  report = reentry.check(Echo {}, [:notify], [:notify], allow_all, Options { depth: 1 })
+  expect summary(report) == (:safe, 2, LeftOver { over_depth: 2, over_calls: 1 })
+}

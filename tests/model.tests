@@ -317,11 +317,12 @@ fn is_borne_out(failure: reentry.Failure<Machine>) -> Bool {
   }
 }
 
-fn expect_blame_as_in_model(design: Design, flaw: Flaw, calls: Small) {
-  var model = Model { design, flaw, depth: calls, calls, orderings: :linearizable }
+fn expect_blame_as_in_model(design: Design, flaw: Flaw, depth: Small, given_calls: Small?) {
+  calls = given_calls else max(depth, 2)
+  var model = Model { design, flaw, depth, calls, orderings: :linearizable }
   for outer in ops { model.visit(outer, [], true) }
 
-  report = check(design, Options { depth: calls, budget: 1_000_000 }, flaw)
+  report = check(design, Options { depth, calls: given_calls, budget: 1_000_000 }, flaw)
   expect report.left_over == model.left_over
   for pair in report.pairs() {
     key = (pair.outer, pair.attempt)
@@ -341,9 +342,10 @@ fn expect_blame_as_in_model(design: Design, flaw: Flaw, calls: Small) {
 test "a broken refusal or deferral is reported wherever it shows, and no other call is blamed" (
   design: Design,
   flaw: Flaw,
-  calls: Small,
+  depth: Small,
+  calls: Small?,
 ) {
-  expect_blame_as_in_model(design, flaw, calls)
+  expect_blame_as_in_model(design, flaw, depth, calls)
 }
 
 // Generated designs seldom put a slip inside a call that fails. Here a 1 inside a 0 always does,
@@ -366,7 +368,7 @@ test "the same goes for each slip under each policy, where an allowed call fails
     ],
   }
 
-  expect_blame_as_in_model(design, flaw, 3)
+  expect_blame_as_in_model(design, flaw, 3, none)
 }
 
 test "a budget is spent in full, and never changes a verdict except to undecided" (

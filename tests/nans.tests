@@ -52,15 +52,16 @@ fn policy(_running: Op, _callback: F64, attempt: Op, treatment: Treatment) -> Tr
   }
 }
 
-fn faults(gauge: Gauge, depth: Size) -> List<Fault> {
+fn faults(gauge: Gauge, depth: Size, calls: Size? = none) -> List<Fault> {
   attempts: List<Op> = [:publish, :clear, :mean]
-  reentry.check(gauge, [:publish], attempts, policy(_, _, _, gauge.treatment), Options { depth })
+  options = Options { depth, calls }
+  reentry.check(gauge, [:publish], attempts, policy(_, _, _, gauge.treatment), options)
     .pairs()
     .filter_map(pair => pair.failure?.fault)
 }
 
 test "a deferral isn't called broken because a later answer is NaN" {
-  expect faults(Gauge { treatment: :defer }, 1) == [:not_repeatable]
+  expect faults(Gauge { treatment: :defer }, 1, calls: 1) == [:not_repeatable]
 }
 
 test "wherever a NaN shows, a component that keeps its policy isn't said to break it" {

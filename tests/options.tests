@@ -55,8 +55,8 @@ test "damage is found by a later call, whether that's listed as an operation or 
 test "max_time decides whether a slow run is stopped" {
   sim.allow_panics(1)
   slow = Mill { steps_if_poked: 10_000_000 }
-  expect poke_fault(slow, [:work], [:poke], Options { depth: 1, max_time: 1h }) is none
-  expect poke_fault(slow, [:work], [:poke], Options { depth: 1, max_time: 1ms })
+  expect poke_fault(slow, [:work], [:poke], Options { depth: 1, calls: 1, max_time: 1h }) is none
+  expect poke_fault(slow, [:work], [:poke], Options { depth: 1, calls: 1, max_time: 1ms })
     == :stopped(:out_of_time)
 }
 
@@ -95,7 +95,7 @@ Chime is Component {
 
 test "a run that's within max_yields has an ordering, though one call took most of its yields" {
   sim.allow_panics(9)  // A later poke, made alone, is stopped.
-  options = Options { depth: 1 }
+  options = Options { depth: 1, calls: 1 }
   expect reentry.check(Chime { long: 1500 }, [:work], [:poke], allow_all, options).is_safe()
 }
 

@@ -50,7 +50,7 @@ fn treat_all(_running: Op, _callback: Text, _attempt: Op, treatment: Treatment) 
 }
 
 fn fault(flaw: Flaw, treatment: Treatment = :allow) -> Fault? {
-  options = Options { depth: 1, max_yields: 5 }
+  options = Options { depth: 1, calls: 1, max_yields: 5 }
   report = reentry.check(Worker { flaw }, [:work], [:poke], treat_all(_, _, _, treatment), options)
   report.pairs()[0].failure?.fault
 }

@@ -41,8 +41,8 @@ fn Vault.wait_for_lock(self) {
 fn allow_all(_running: Op, _callback: Int, _attempt: Op) -> Treatment { :allow }
 
 fn poke_fault(wait: Wait, max_time: Duration = 1s) -> Fault? {
-  report =
-    reentry.check(Vault { wait }, [:work], [:poke], allow_all, Options { depth: 1, max_time })
+  options = Options { depth: 1, calls: 1, max_time }
+  report = reentry.check(Vault { wait }, [:work], [:poke], allow_all, options)
   report.pair(:work, :poke)?.failure?.fault
 }
 
