@@ -56,6 +56,9 @@ test "a second deferred call that takes effect again in the repeat is reported" 
 // `triggers`. Then it adds 1 too many, so only a faithful repeat of that injection shows the fault.
 type Trap {
   triggers: List<List<Op>>,
+  // How often a peek yields until the first notify has ended, and how often after that.
+  peek_yields: (Int, Int) = (0, 0),
+  has_notified: Bool = false,
   total: Int = 0,
   is_notifying: Bool = false,
   heard: List<Op> = [],
@@ -65,7 +68,7 @@ Trap is Component {
   fn run(edit self, operation: Op, yield: fn(edit Trap, Int)) -> Reply<Int> {
     if @is_notifying { @heard.push(operation) }
     match operation {
-      :peek => {}
+      :peek => @peek(yield)
       :add(_) if @is_notifying => return :deferred
       _ if @is_notifying => return :refused
       :add(amount) => @total += amount
@@ -79,11 +82,15 @@ Trap is Component {
   fn observe(self) -> Int { @total }
 }
 
+fn Trap.peek(edit self, yield: fn(edit Trap, Int)) {
+  for _ in 0..if @has_notified { @peek_yields.1 } else { @peek_yields.0 } { yield(edit self, 1) }
+}
+
 fn Trap.notify(edit self, yield: fn(edit Trap, Int)) {
   heard_before = replace(edit @heard, [])
   @is_notifying = true
   yield(edit self, 0)
-  @is_notifying = false
+  (@is_notifying, @has_notified) = (false, true)
   @total += @heard.sum(call => if call is :add(amount) { amount } else { 0 })
   if @heard == heard_before and @triggers.has(@heard) { @total += 1 }
 }
@@ -122,4 +129,17 @@ test "a long injection is repeated too" {
 test "an injection is repeated even if it fails without its last call" {
   calls = each<List<Op>>([:add(1), :clear], [:clear, :add(1)])
   expect_reported(Trap { triggers: [[calls[0]], calls] }, calls)
+}
+
+test "a deferred call is repeated, though the call before it only yields the first time" {
+  calls: List<Op> = [:peek, :add(1)]
+  expect_reported(Trap { triggers: [calls], peek_yields: (1, 0) }, calls)
+}
+
+test "a repeated call stays at depth 1, though the call before it only yields the second time" {
+  calls: List<Op> = [:peek, :add(1)]
+  found = failure(Trap { triggers: [calls], peek_yields: (0, 1) }, calls)
+    else panic("the pair isn't unsafe")
+  expect found.trace[9..13]
+    == [:called(:peek), :yielded(1, 1), :returned(:done(0), 1), :called(:add(1))]
 }
