@@ -55,10 +55,18 @@ data Machine {
   // Whether that call was queued ahead of an earlier one, which was yielding on its way there.
   last_overtook: Bool = false,
   calls_on_their_way: Int = 0,
+  // It panics at a call that's deeper than this, or is one too many for its outer operation.
+  max_depth: Int = Int.max_value(),
+  max_calls: Int = Int.max_value(),
+  nested_calls: Int = 0,
 }
 
 Machine is Component {
   fn run(edit self, operation: Op, yield: fn(edit Machine, Int)) -> Reply<Int> {
+    @nested_calls = if @paused.is_empty() { 0 } else { @nested_calls + 1 }
+    if @paused.size > @max_depth { panic("a call is too deep") }
+    if @nested_calls > @max_calls { panic("there are too many calls") }
+
     treatments =
       @paused.map(((running, callback)) => treatment(running, callback, operation, @design))
     (@last_treatments, @last_slip, @last_overtook) = (treatments, none, false)
@@ -369,6 +377,19 @@ test "the same goes for each slip under each policy, where an allowed call fails
   }
 
   expect_blame_as_in_model(design, flaw, 3, none)
+}
+
+test "no run of any kind has a call that's too deep, or too many calls" (
+  design: Design,
+  flaw: Flaw?,
+  depth: Small,
+  calls: Small?,
+) {
+  machine = Machine { design, flaw, max_depth: depth, max_calls: calls else max(depth, 2) }
+  report = reentry.check(machine, ops, ops, treatment(_, _, _, design), Options { depth, calls })
+
+  // A panic in any run fails the test, even though the check carries on.
+  expect report.tried() > 0
 }
 
 test "a budget is spent in full, and never changes a verdict except to undecided" (

@@ -113,7 +113,7 @@ fn each_attempt() -> Op { each(Op.peek, :add(1), :clear) }
 
 test "an injection is repeated just when one of its calls is refused or deferred, whichever it is" {
   calls = List.filled_by(each(1..=4), _ => each_attempt())
-  trap = Trap { triggers: [calls] }
+  trap = Trap { triggers: [calls], peek_yields: (each(0..=2), each(0..=2)) }
   if calls.all(call => call == :peek) {
     expect failure(trap, calls) is none
   } else {
@@ -142,4 +142,12 @@ test "a repeated call stays at depth 1, though the call before it only yields th
     else panic("the pair isn't unsafe")
   expect found.trace[9..13]
     == [:called(:peek), :yielded(1, 1), :returned(:done(0), 1), :called(:add(1))]
+}
+
+test "a call whose callback doesn't come in the repeat is made after the call that it was inside" {
+  trap = Trap { triggers: [[:peek, :add(1)]], peek_yields: (1, 0) }
+  report = reentry.check(trap, [:notify], [:peek, :add(1)], policy)
+  found = report.pair(:notify, :add(1))?.failure else panic("the pair isn't unsafe")
+  expect found.calls.map(call => (Int(call.depth), call.operation)) == [(1, :peek), (2, :add(1))]
+  expect found.trace[10..13] == [:called(:peek), :returned(:done(0), 1), :called(:add(1))]
 }
