@@ -29,7 +29,7 @@ pub fn Judge.blame(self, script: Script<C>, run: Examined<C>, fails_without_it: 
     return found_by_reply(fault, run.outcome, at)
   }
 
-  @judge_last_call(script, run, at)
+  @judge_last_call(script.pinned_to(run.openings), run, at)
 }
 
 // Returns a fault if the last call, which is event number `at`, is refused or deferred, but yields

@@ -67,14 +67,17 @@ pub fn contain<C: Component>(
     outcome = Outcome<C>.finished(play_in_task(start, script, policy, limits, (opening, trace) => {
       Progress<C>.add(opening, trace)
     })) catch Stop(stop) {
-      ran_away = Progress<C>.openings().last() is some(last) and is_runaway(last, script, limits)
+      openings = Progress<C>.openings()
+      ran_away = openings.last() is some(last) and is_runaway(last, script, limits)
       var trace = Progress<C>.trace()
 
       // A call may have been stopped before it got to an opening of its own.
       begun = trace.count(event => event is :called(_))
       if begun == 0 {
         trace.push(:called(script.outer))
-      } else if script.injected.get(begun - 1) is some(call) and call.at == trace.size {
+      } else if script.injected.get(begun - 1) is some(call)
+          and openings.last() is some(last)
+          and call.is_due(last) {
         trace.push(:called(call.operation))
       }
 

@@ -215,6 +215,7 @@ pub spec fn follows<C: Component>(
         and script.injected[i].at == step.at
         and identical(script.injected[i].operation, attempts[step.attempt])
         and script.injected[i].ruling is none
+        and script.injected[i].pin is none
     }
 }
 

@@ -78,7 +78,7 @@ pub fn Judge.examine(self, script: Script<C>) -> Examined<C> fails Canceled {
 
   (outcome, openings) = contain(@start, script, none, @limits)
   finding = match outcome {
-    :finished(actual) => @compare_with_policy(script, actual)
+    :finished(actual) => @compare_with_policy(script.pinned_to(openings), actual)
     :stopped(stop, trace) => Finding<C> { fault: :stopped(stop), trace }
   }
 

@@ -9,16 +9,41 @@ import ./policy { Ruling, Treatment, rule }
 
 // A moment at which a callback can call back: as it starts, or after a call that it made. A call
 // made there would be event number `at` of the trace, inside `depth` operations. The run has
-// yielded `yields` times so far. `last_ruling` is on the call that the callback has just made, and
-// is `:allow` as it starts.
-pub data Opening { at: Size, depth: Size, yields: Size, last_ruling: Ruling }
+// yielded `yields` times so far, and the innermost call `own_yields` times, counting the deferred
+// calls that it carries out. `last_ruling` is on the call that the callback has just made, and is
+// `:allow` as it starts.
+pub data Opening { at: Size, depth: Size, yields: Size, own_yields: Size, last_ruling: Ruling }
 
-// If a call has a `ruling`, the player applies that, with or without a policy.
-pub data Injected<C: Component> { at: Size, operation: C.Operation, ruling: Ruling? = none }
+pub data Injected<C: Component> {
+  at: Size,
+  operation: C.Operation,
+  // The player applies this, with or without a policy.
+  ruling: Ruling? = none,
+  // Where the script's first run made this call, if it's being played again.
+  pin: Opening? = none,
+}
+
+// Whether this call is made at an opening, if it's the next in its script. A pinned call is made in
+// the same callback as before. If the call that it was inside returns first, it follows that call.
+pub fn Injected.is_due(self, opening: Opening) -> Bool {
+  pin = @pin else return opening.at == @at
+  opening.depth < pin.depth or (opening.depth == pin.depth and opening.own_yields >= pin.own_yields)
+}
 
 // The injected calls are in the order that they begin. With none, this is an ordinary call. If a
 // run has no opening for one, neither that call nor any later one is made.
 pub data Script<C: Component> { outer: C.Operation, injected: List<Injected<C>> = [] }
+
+// Readies a script to be played again, given the openings of its first run. Its calls may then
+// yield more or less often, so that the same event number would be inside another call, or nowhere.
+pub fn Script.pinned_to(self, openings: [Opening]) -> Script<C> {
+  var pinned = copy self
+  for edit call in pinned.injected {
+    call.pin = openings.first_where(opening => opening.at == call.at)
+  }
+
+  pinned
+}
 
 // A call that reached the component, and what came of it. `callbacks` has only its own yields.
 pub data Call<C: Component> {
@@ -64,6 +89,7 @@ type Player<C: Component> {
   policy: Policy<C>?,
   next_injected: Size = 0,
   yields: Size = 0,
+  own_yields: Size = 0,
   stack: List<Paused<C>> = [],
   deferred: List<Deferred<C>> = [],
   trace: List<Event<C>> = [],
@@ -114,8 +140,10 @@ fn Player.call(
       :deferred
     }
     :allow => {
+      outer_yields = replace(edit @own_yields, 0)
       own_reply = @perform(edit state, operation, on_opening)
       @drain(edit state, on_opening)
+      @own_yields = outer_yields
       if own_reply is not :done(_) { @turned_away = true }
       own_reply
     }
@@ -142,6 +170,7 @@ fn Player.perform(
     callbacks.push(callback)
     @trace.push(:yielded(callback, paused.observe()))
     @yields += 1
+    @own_yields += 1
     @stack.push(Paused { operation, callback })
     @call_back(edit paused, on_opening)
     _ = @stack.pop()
@@ -173,12 +202,17 @@ fn Player.call_back(edit self, edit state: C, on_opening: fn(Opening, [Event<C>]
 
   var last_ruling = Ruling.allow
   loop {
-    on_opening(
-      Opening { at: @trace.size, depth: @stack.size, yields: @yields, last_ruling },
-      @trace,
-    )
+    opening = Opening {
+      at: @trace.size,
+      depth: @stack.size,
+      yields: @yields,
+      own_yields: @own_yields,
+      last_ruling,
+    }
+
+    on_opening(opening, @trace)
     injected = @script.injected.get(@next_injected) else return
-    if injected.at != @trace.size { return }
+    if not injected.is_due(opening) { return }
     @next_injected += 1
     last_ruling = injected.ruling else @ruling(injected.operation)
     @call(edit state, injected.operation, last_ruling, on_opening)

@@ -1,6 +1,7 @@
 // An injection with a refused or deferred call is made a second time, however many calls it has.
 
 import reentry { Component, Failure, Options, Reply, Treatment }
+import sim
 
 type Op = notify | peek | add(Int) | clear
 
@@ -53,20 +54,24 @@ test "a second deferred call that takes effect again in the repeat is reported" 
 }
 
 // It keeps the policy, unless two notifies in a row get the same calls, and those are one of its
-// `triggers`. Then it adds 1 too many, so only a faithful repeat of that injection shows the fault.
+// `triggers`. Then it adds 1 too many, or panics in the last call if that `is_fatal`. So only a
+// faithful repeat of that injection shows the fault.
 type Trap {
   triggers: List<List<Op>>,
+  is_fatal: Bool = false,
   // How often a peek yields until the first notify has ended, and how often after that.
   peek_yields: (Int, Int) = (0, 0),
   has_notified: Bool = false,
   total: Int = 0,
   is_notifying: Bool = false,
   heard: List<Op> = [],
+  heard_before: List<Op> = [],
 }
 
 Trap is Component {
   fn run(edit self, operation: Op, yield: fn(edit Trap, Int)) -> Reply<Int> {
     if @is_notifying { @heard.push(operation) }
+    if @is_fatal and @is_sprung() { panic("the trap is sprung") }
     match operation {
       :peek => @peek(yield)
       :add(_) if @is_notifying => return :deferred
@@ -87,13 +92,15 @@ fn Trap.peek(edit self, yield: fn(edit Trap, Int)) {
 }
 
 fn Trap.notify(edit self, yield: fn(edit Trap, Int)) {
-  heard_before = replace(edit @heard, [])
+  @heard_before = replace(edit @heard, [])
   @is_notifying = true
   yield(edit self, 0)
   (@is_notifying, @has_notified) = (false, true)
   @total += @heard.sum(call => if call is :add(amount) { amount } else { 0 })
-  if @heard == heard_before and @triggers.has(@heard) { @total += 1 }
+  if @is_sprung() { @total += 1 }
 }
+
+fn Trap.is_sprung(self) -> Bool { @heard == @heard_before and @triggers.has(@heard) }
 
 // Returns the failure of the pair whose attempt is the last of `calls`.
 fn failure(trap: Trap, calls: [Op]) -> Failure<Trap>? {
@@ -150,4 +157,11 @@ test "a call whose callback doesn't come in the repeat is made after the call th
   found = report.pair(:notify, :add(1))?.failure else panic("the pair isn't unsafe")
   expect found.calls.map(call => (Int(call.depth), call.operation)) == [(1, :peek), (2, :add(1))]
   expect found.trace[10..13] == [:called(:peek), :returned(:done(0), 1), :called(:add(1))]
+}
+
+test "a repeat that's stopped shows the call that it was in, though that came at another event" {
+  sim.allow_panics(1)
+  calls: List<Op> = [:peek, :add(1)]
+  trap = Trap { triggers: [calls], is_fatal: true, peek_yields: each((0, 1), (1, 0)) }
+  expect failure(trap, calls)?.trace.last() == :called(:add(1))
 }
