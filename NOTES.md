@@ -1,45 +1,51 @@
 # Notes
 
-## Open questions
-- **May the number of calls in an injection be limited?** The spec only names a depth and a budget,
-  but a callback can make any number of calls in turn, so no check would ever finish. The option
-  `calls` limits them, and defaults to `depth`. So at depth 1, a queue that only holds one deferred
-  call is called safe. A larger default would find that, and use up the budget sooner.
-- **What does "any left over are counted" cover?** An injection's yields are only known once it has
-  run. So the counts are of the injections that were found and not tried, which are those one call
-  longer than a run that was made. What lies behind them can't be counted.
-- **Which is "the outer operation" when several are in progress?** A deferred call waits for the
-  outermost one whose policy defers it. A component that waits for one further out is unsafe.
-- **In what order do deferred calls take effect?** In the order that they were made. A component
-  that uses another order is unsafe wherever the order shows, even with `:any_order`.
-- **What is a "pair"?** An outer operation, and a call that's attempted at any depth inside it.
-- **Which calls are blamed in a run that already fails?** Those that are themselves treated wrongly:
-  refused or deferred against the policy or with the wrong effect, or let in against it. An allowed
-  call that runs isn't, even if its run matches no ordering or it panics. Once an earlier call has
-  visibly broken the policy, a later one is only held to its own reply, and if that's `:deferred`,
-  it may wait for any operation that it's inside, if the component would let it in once that has
-  returned. A deferred call that's lost is blamed even if an earlier call jammed the queue.
-- **Is a NaN the same result as another NaN?** Results are compared by `==`, so it isn't, and a
-  sound component that shows one is unsafe, with the fault `:not_repeatable`. Comparing how they
-  print would pass it, but could hide a real difference.
-
 ## Rules that must always hold
 1. Every injection that I can reach within my depth, calls and budget is tried, and none is tried
-twice. 2. What's left over is counted, and a pair that the budget cut short is never called safe. 3.
-A refused call that changes the observed state is reported. 4. A deferred call is reported unless it
-takes effect exactly once, after the outer operation. 5. A run passes only if some permitted
-ordering of ordinary calls gives the same results, and every run whose calls are all safe passes. 6.
-A component that keeps its policy is never called unsafe, unless it shows a NaN or a limit stops it.
+   twice.
+2. What's left over is counted, and a pair that the budget cut short is never called safe.
+3. A refused call that changes the observed state is reported.
+4. A deferred call is reported unless it takes effect exactly once, after the outer operation.
+5. A run passes only if some permitted ordering of ordinary calls gives the same results, and every
+   run whose calls are all safe passes.
+6. A component that keeps its policy is never called unsafe, unless it shows a NaN or a limit stops
+   it.
 7. Every unsafe pair comes with the nested call that fails, even if it makes my component panic.
+8. Unless I lower `calls` or the budget runs out, any depth of 1 or more tries two calls in turn, so
+   a second deferred call that's lost is reported.
+9. Nothing is injected deeper than my depth, or with more calls than I gave.
+10. A deferred call that takes effect again when its injection is repeated is reported, however many
+    calls that injection has.
 
 ## Other rules
+- `calls` is a limit, beside the spec's depth and budget, since a callback can make any number of
+  calls in turn.
+- The left-over counts are of the injections that were found and not tried, which are those one call
+  longer than a run that was made. What lies behind them can't be counted.
+- A pair is an outer operation, and a call that's attempted at any depth inside it.
+- Deferred calls take effect in the order that they were made. A component that uses another order
+  is unsafe wherever the order shows, even with `:any_order`.
+- A deferred call waits for the outermost operation whose policy defers it, and no further.
+- In a run that already fails, a call is blamed if it's itself treated wrongly: refused or deferred
+  against the policy or with the wrong effect, or let in against it. An allowed call that runs
+  isn't, even if its run matches no ordering or it panics. A deferred call that's lost is blamed,
+  whatever jammed its queue.
+- Once an earlier call has visibly broken the policy, a later one is only held to its own reply. If
+  that's `:deferred`, it may wait for any operation that it's inside, if the component would let it
+  in once that has returned.
+- A NaN doesn't equal another, so a sound component that shows one is unsafe, with the fault
+  `:not_repeatable`.
 - A callback counts as an effect, so a call mustn't yield as it's being refused or deferred.
 - After each injection, every listed operation is tried once more as an ordinary call, and has to
   behave as it would have after the matching ordinary calls. If it's stopped both times, its
   callbacks and states until then have to match, or if both ran out of time, those that both
   reached.
 - An injection with a refused or deferred call is also made a second time, from the state that it
-  left. That has to go as it would have if the first had kept the policy. It isn't counted as tried.
+  left, however many calls it has. That has to go as it would have if the first had kept the policy.
+  It isn't counted as tried.
+- In that repeat, each call is made at the same yield of the call that it was inside. If that call
+  returns without getting there, it's made just afterward, or left out if that was the outer
+  operation.
 - An injection that fails, even by a panic, is still extended by further calls.
 - Once the budget turns away an injection into an operation, all of that operation's pairs that
   aren't unsafe are undecided.
