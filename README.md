@@ -72,12 +72,13 @@ itself.
 - `observe` returns the state that users can see. Leave out busy flags and queues of deferred calls.
 
 **A policy** is a named function or a table. It says how to treat an attempt that's made while a
-running operation is paused at a callback. If several are running, the strictest answer wins.
+running operation is paused at a callback. If several are running, the strictest answer wins. A
+deferred call waits for the outermost running operation that defers it, and no further.
 
 | Treatment | The component has to |
 |-|-|
 | `:allow` | Run the call. Every call's answer and callbacks, and the final state, must match a permitted ordering of ordinary calls. |
-| `:defer` | Reply `:deferred` with no visible effect, and carry the call out exactly once, after the outer operation's own steps and before that returns. Calls that wait for the same operation go in the order that they were made. |
+| `:defer` | Reply `:deferred` with no visible effect, and carry the call out exactly once, after the steps of the operation that it waits for, and before that returns. Calls that wait for the same operation go in the order that they were made. |
 | `:refuse` | Reply `:refused`, and go on as if the call had never been made. |
 
 **Options** are passed as in `reentry.Options { depth: 3 }`.
@@ -113,8 +114,13 @@ call too may be played several times, so it can be stopped more than once.
 
 To find hidden damage, each listed call is made once more after every injection, and an injection
 with a refused or deferred call is repeated. Those runs can be stopped too, so a listed call that
-hangs by itself costs several times `max_time` for each injection. Damage that takes longer to show
-is missed.
+hangs by itself costs several times `max_time` for each injection. The remedy is to lower
+`max_time`: one such check of 18 injections took 49 s by default, and 1 s at 20ms, with the same
+table. Damage that takes more than one further call or injection to show is missed.
+
+Deferred calls are only told apart by their callbacks and the observed state. So once one has been
+lost, repeated or reordered, a later call in that run may be blamed wrongly. Mend the failure with
+the fewest calls first, and check again.
 
 `check` itself fails with `FailsAlone` if an operation goes wrong with nothing injected, and with
 `Canceled` if its task is canceled.
@@ -135,8 +141,11 @@ print.
 - Proved: no other injection is tried, none is tried twice, and no more are tried than the budget.
 - Proved: each pair counts exactly its own injections, and each that a run leads on to and that
   isn't tried is counted once as left over.
+- Proved: the limits that are worked out from your options have your `depth`, and your `calls` if
+  you gave it. If you didn't, they allow at least two calls, and at least `depth`.
 - Only tested: that a run makes each of its calls at the right place and records every opportunity,
-  and that each option but `budget` is passed on as it was given.
+  that a repeat stays within `depth` and `calls` too, and that `check` passes on each limit and
+  option but `budget`.
 
 **Verdicts**
 - Proved: every listed operation has a pair with every listed attempt, and there are no others. A
@@ -158,6 +167,8 @@ print.
 - Only tested: that a call with the wrong treatment is reported, as is a refusal whose effect comes
   later, and a deferred call that's early, lost, repeated or reordered. An effect that shows in no
   callback, answer or observed state can't be seen at all.
+- Only tested: that an injection with a refused or deferred call is repeated. The tests try every
+  mix of up to four allowed, deferred and refused calls in turn, and some injections of up to 100.
 
 **Allowed calls**
 - Proved: an ordering that's found has each call once and keeps the order that `orderings` asks for.
