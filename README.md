@@ -125,7 +125,7 @@ the fewest calls first, and check again.
 `check` itself fails with `FailsAlone` if an operation goes wrong with nothing injected, and with
 `Canceled` if its task is canceled.
 
-A million injections into the demo's emitter take about 20 seconds and under 40 MB.
+A million injections into the demo's emitter take 20 to 55 seconds, and under 40 MB.
 
 ## What's proved and what's tested
 
