@@ -1,8 +1,19 @@
 # Notes
 
+## Open questions
+- Which existing programs may set-ups stop from compiling? The ticket says none, but Stet refuses a
+  pattern that leaves out a field without `..`, and a list of failures that leaves out a type.
+  - `Options`, `Report` and `Failure` each need a new field, so a pattern that names all the fields
+    of one now needs `..`.
+  - The error has to hold the earlier calls. A field for them would break every
+    `fails FailsAlone { operation: …, fault: … }`, which this package's own tests use. So
+    `FailsAlone` is as it was, and the error after one or more calls is a new `FailsAfterSetup`. A
+    program that lists or matches all of `check`'s failures has to add that. Would you rather have
+    the one error, with a third field?
+
 ## Rules that must always hold
 1. Every injection that I can reach within my depth, calls and budget is tried, and none is tried
-   twice.
+   twice from my starting state or after the same set-up.
 2. What's left over is counted, and a pair that the budget cut short is never called safe.
 3. A refused call that changes the observed state is reported.
 4. A deferred call is reported unless it takes effect exactly once, after the outer operation.
@@ -16,6 +27,12 @@
 9. Nothing is injected deeper than my depth, or with more calls than I gave.
 10. A deferred call that takes effect again when its injection is repeated is reported, however many
     calls that injection has.
+11. Unless the budget runs out, a pair is unsafe exactly when a check without set-ups calls it so,
+    begun by hand from my starting state or from some set-up's.
+12. No set-up is made twice, set-ups and injections together never exceed the budget, and no pair is
+    called safe while a set-up is left over.
+13. Raising `setup` never hides a failure, whatever the budget: an unsafe pair stays unsafe with the
+    same failure, unless the check itself fails.
 
 ## Other rules
 - `calls` is a limit, beside the spec's depth and budget, since a callback can make any number of
@@ -55,3 +72,8 @@
 - While a deferred call is carried out, the policy is asked about it as the running operation, and
   no longer about the one that it waited for.
 - An ordering doesn't match if one of its ordinary calls panics or outlasts `max_time`.
+- A set-up that takes the last of the budget still has its state checked. Its outer operations are
+  run alone, and the injections that they lead on to are left over.
+- Set-ups that reach the same state are each made and checked.
+- A set-up's call only has to finish and reply `:done`. Its results aren't compared with anything,
+  so a NaN in them doesn't fail the check.
