@@ -5,13 +5,15 @@ pub module
 
 import ./core/component
 import ./core/contain { RunLimits }
-import ./core/explore { explore, has_no_repeats }
+import ./core/explore { has_no_repeats }
 import ./core/judge { Judge }
 import ./core/orderings
 import ./core/play
 import ./core/policy as policies
 import ./core/report
 import ./core/search { Bounds }
+import ./core/setups { Setups }
+import ./core/survey { survey }
 
 pub trait Component = component.Component
 pub type Reply<Answer> = component.Reply<Answer>
@@ -28,7 +30,9 @@ pub type Event<C: Component> = component.Event<C>
 pub type Fault = judge.Fault
 pub type Stop = contain.Stop
 pub type LeftOver = search.LeftOver
+pub type SetupCounts = report.SetupCounts
 pub type FailsAlone = explore.FailsAlone
+pub type FailsAfterSetup = setups.FailsAfterSetup
 pub type Canceled = contain.Canceled
 
 pub data Options {
@@ -37,7 +41,9 @@ pub data Options {
   // How many calls one injection may have, whether nested or in turn. It defaults to the larger of
   // `depth` and 2.
   calls: Size? = none,
-  // How many injections to try.
+  // How many ordinary calls a set-up may make before the outer operation.
+  setup: Size = 0,
+  // How many injections to try and set-ups to make, in all.
   budget: Size = 10_000,
   orderings: Orderings = :linearizable,
   // A run counts as endless once it has yielded more than this many times for each of its calls,
@@ -49,13 +55,17 @@ pub data Options {
 // Runs each of `operations` on a copy of `start`, and injects each of `attempts` wherever a
 // callback could make it. `policy(running, callback, attempt)` says how the component should treat
 // an attempt that's made while a running operation is paused at that callback.
+//
+// It then does the same after each set-up, which is a sequence of up to `options.setup` of
+// `setup_calls`. Those default to the operations, followed by the attempts.
 pub fn check<C: Component>(
   start: C,
   operations: [C.Operation],
   attempts: [C.Operation],
   take policy: Policy<C>,
   options: Options = Options {},
-) -> Report<C> fails FailsAlone | Canceled uses tasks {
+  setup_calls: [C.Operation]? = none,
+) -> Report<C> fails FailsAlone | FailsAfterSetup | Canceled uses tasks {
   // Every listed operation has a pair with every listed attempt.
   claim if succeeds {
     every outer in operations {
@@ -77,24 +87,28 @@ pub fn check<C: Component>(
   }
 
   // The budget is kept, and is all spent before anything is left over for it.
-  claim if succeeds { result.tried() <= options.budget }
+  claim if succeeds { spent(result) <= options.budget }
   claim if succeeds and result.left_over.over_budget > 0 {
-    result.tried() == options.budget and not result.is_safe()
+    spent(result) == options.budget and not result.is_safe()
   }
 
-  explore(
+  listed = distinct(operations + attempts)
+  survey(
     Judge<C> {
       start,
       policy,
       orderings: options.orderings,
-      follow_ups: distinct(operations + attempts),
+      follow_ups: listed,
       limits: RunLimits { yields_per_call: options.max_yields, time: options.max_time },
     },
     distinct(operations),
     distinct(attempts),
     options.bounds(),
-  ).report()
+    Setups<C>.new(start, distinct(setup_calls else listed), options.setup),
+  )
 }
+
+spec fn spent<C: Component>(found: Report<C>) -> Int { found.tried() + (found.setups?.made else 0) }
 
 fn Options.bounds(self) -> Bounds {
   // What's given is used as it is.

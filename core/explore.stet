@@ -177,7 +177,7 @@ fn Exploration.try_next(edit self, judge: Judge<C>, plan: Plan) fails FailsAlone
   }
 }
 
-fn cut_short<C: Component>(edit row: List<Pair<C>>) {
+pub fn cut_short<C: Component>(edit row: List<Pair<C>>) {
   claim identical(row, (old row).map(pair => Pair { ..pair, is_cut_short: true }))
 
   for edit pair in row { pair.is_cut_short = true }

@@ -10,7 +10,8 @@ import ./search { LeftOver }
 // A call that `callback` made while `depth` operations were in progress.
 pub data NestedCall<C: Component> { depth: Size, callback: C.Callback, operation: C.Operation }
 
-// An injection that fails, with as few calls as its pair allows. The last of `calls` is the one
+// An injection that fails, with as few calls as its pair allows in the first state where it's
+// unsafe. `setup` has the ordinary calls that led to that state. The last of `calls` is the one
 // that fails: either the run passes without it, or it was itself treated wrongly. `expected` is
 // empty if there's no single trace that was due.
 pub data Failure<C: Component> {
@@ -18,12 +19,13 @@ pub data Failure<C: Component> {
   calls: List<NestedCall<C>>,
   trace: List<Event<C>>,
   expected: List<Event<C>>,
+  setup: List<C.Operation> = [],
 }
 
 pub type Verdict =
   | safe
   | unsafe
-  // Nothing failed, but the budget ran out before the outer operation's injections did.
+  // Nothing failed, but the budget ran out before the set-ups or the operation's injections did.
   | undecided
   // Nothing can be injected: the outer operation never yields, or the options allow no call.
   | unreachable
@@ -46,8 +48,17 @@ pub fn Pair.verdict(self) -> Verdict {
   if @tried == 0 { :unreachable } else { :safe }
 }
 
-// There's a row for each outer operation, with a pair for each attempt.
-pub data Report<C: Component> { rows: List<List<Pair<C>>>, left_over: LeftOver }
+// A set-up is left over if it wasn't made, is within the option `setup`, and is one call longer
+// than one that was made or than the empty one.
+pub data SetupCounts { made: Size, left_over: Size }
+
+// There's a row for each outer operation, with a pair for each attempt. `setups` is none if the
+// option `setup` was 0.
+pub data Report<C: Component> {
+  rows: List<List<Pair<C>>>,
+  left_over: LeftOver,
+  setups: SetupCounts? = none,
+}
 
 // Returns none unless `outer` was listed as an operation, and `attempt` as an attempt.
 pub fn Report.pair(self, outer: C.Operation, attempt: C.Operation) -> Pair<C>? {
@@ -66,8 +77,8 @@ pub fn Report.pairs(self) -> List<Pair<C>> { @rows.flat_map(row => row) }
 
 pub fn Report.tried(self) -> Int { @rows.sum(row => row.sum(pair => pair.tried)) }
 
-// Whether every injection within the options' `depth` and `calls` was tried and passed. It's false
-// if there were none, so that a component which forgets to yield doesn't pass.
+// Whether every injection within the options' `depth`, `calls` and `setup` was tried and passed.
+// It's false if there were none, so that a component which forgets to yield doesn't pass.
 pub fn Report.is_safe(self) -> Bool {
   spec is_clean = @rows.all(row => row.all(pair => pair.failure is none and not pair.is_cut_short))
 

@@ -20,6 +20,14 @@ pub data LeftOver { over_depth: Size = 0, over_calls: Size = 0, over_budget: Siz
 
 pub fn LeftOver.total(self) -> Int { @over_depth + @over_calls + @over_budget }
 
+pub fn LeftOver.plus(self, other: LeftOver) -> LeftOver {
+  LeftOver {
+    over_depth: @over_depth + other.over_depth,
+    over_calls: @over_calls + other.over_calls,
+    over_budget: @over_budget + other.over_budget,
+  }
+}
+
 type Injection { parent: Size, at: Size, attempt: Size }
 
 // A run in full, which the code keeps only as a link to its parent.

@@ -73,6 +73,7 @@ test "the defaults are those in the README" {
   expect Options {} == Options {
     depth: 2,
     calls: none,
+    setup: 0,
     budget: 10_000,
     orderings: :linearizable,
     max_yields: 1000,

@@ -1,0 +1,199 @@
+// Checks from the states that ordinary calls lead to.
+
+import reentry {
+  Component, FailsAfterSetup, FailsAlone, Failure, LeftOver, Options, Orderings, Reply, Report,
+  SetupCounts, Treatment, Verdict,
+}
+import sim
+
+type CacheOp = put(Int) | size
+
+// It holds two keys, and only yields as it evicts one. Unless it's mended, it's then a key short.
+type Cache { is_mended: Bool = false, keys: List<Int> = [] }
+
+Cache is Component {
+  fn run(edit self, operation: CacheOp, yield: fn(edit Cache, Int)) -> Reply<Int> {
+    :put(key) = operation else return :done(@keys.size)
+    if @keys.has(key) { return :done(0) }
+    evicted: Int? = if @keys.size == 2 { @keys.remove(0) } else { none }
+    if @is_mended { @keys.push(key) }
+    if evicted is some(oldest) { yield(edit self, oldest) }
+    if not @is_mended { @keys.push(key) }
+    :done(0)
+  }
+
+  fn observe(self) -> List<Int> { @keys }
+}
+
+fn allow_all<Op>(_running: Op, _callback: Int, _attempt: Op) -> Treatment { :allow }
+
+fn check_put(options: Options, cache: Cache = Cache {}) -> Report<Cache> {
+  reentry.check(cache, [:put(3)], [:size], allow_all<CacheOp>, options, [:put(1), :put(2)])
+}
+
+// The only pair's verdict, the set-ups that were made and left over, and the same for injections.
+fn summary<C: Component>(report: Report<C>) -> (Verdict, (Int, Int), Int, LeftOver) {
+  expect report.pairs().size == 1
+  SetupCounts { made, left_over } = report.setups else panic("set-ups weren't asked for")
+  (report.pairs()[0].verdict(), (made, left_over), report.tried(), report.left_over)
+}
+
+fn failure<C: Component>(report: Report<C>) -> Failure<C> {
+  report.pairs()[0].failure else panic("the pair isn't unsafe")
+}
+
+test "a fault that takes two calls to set up is unreachable with one, and found with two" {
+  orderings = each(Orderings.linearizable, :any_order)
+  expect summary(check_put(Options { setup: 1, orderings }))
+    == (:unreachable, (2, 0), 0, LeftOver {})
+
+  report = check_put(Options { setup: 2, orderings })
+  expect summary(report) == (:unsafe, (6, 0), 4, LeftOver { over_calls: 2 })
+  found = failure(report)
+  expect found.fault == :no_ordering and found.setup == [:put(1), :put(2)]
+  expect found.calls.map(call => call.operation) == [:size]
+  expect found.trace.first() == :called(:put(3))
+}
+
+test "with no list, set-ups use the operations and the attempts, and each pair has its own" {
+  puts: List<CacheOp> = [:put(1), :put(2), :put(3)]
+  report = reentry.check(Cache {}, puts, [:size], allow_all<CacheOp>, Options { setup: 2 })
+  expect report.pairs().filter_map(pair => pair.failure?.setup)
+    == [[:put(2), :put(3)], [:put(1), :put(3)], [:put(1), :put(2)]]
+  expect report.setups == SetupCounts { made: 20, left_over: 0 }
+  expect report.tried() == 12 and report.left_over == LeftOver { over_calls: 6 }
+}
+
+test "a call that's listed twice counts once, and an empty list gives no set-ups" {
+  (allow, options) = (allow_all<CacheOp>, Options { setup: 2 })
+  twice = reentry.check(Cache {}, [:put(3)], [:size], allow, options, [:put(1), :put(2), :put(1)])
+  expect twice == check_put(options)
+
+  empty = reentry.check(Cache {}, [:put(3)], [:size], allow, options, [])
+  expect summary(empty) == (:unreachable, (0, 0), 0, LeftOver {})
+}
+
+test "set-ups and injections share the budget" {
+  expect summary(check_put(Options { setup: 2, budget: 0 })) == (:undecided, (0, 2), 0, LeftOver {})
+  expect summary(check_put(Options { setup: 2, budget: 3 })) == (:undecided, (3, 3), 0, LeftOver {})
+  expect summary(check_put(Options { setup: 2, budget: 4 }))
+    == (:undecided, (4, 2), 0, LeftOver { over_budget: 1 })
+
+  report = check_put(Options { setup: 2, budget: 5 })
+  expect summary(report) == (:unsafe, (4, 2), 1, LeftOver { over_budget: 1 })
+  expect failure(report) == failure(check_put(Options { setup: 2 }))
+}
+
+test "a pair isn't safe until the last set-up has been made" {
+  mended = Cache { is_mended: true }
+  enough = check_put(Options { setup: 2, budget: 10 }, mended)
+  expect summary(enough) == (:safe, (6, 0), 4, LeftOver { over_calls: 2 }) and enough.is_safe()
+
+  short = check_put(Options { setup: 2, budget: 9 }, mended)
+  expect summary(short) == (:undecided, (5, 1), 4, LeftOver { over_calls: 2 })
+  expect not short.is_safe()
+}
+
+test "the budget ends a check that has far too many set-ups" {
+  options = Options { setup: 50 }
+  report =
+    reentry.check(Cache {}, [:size], [:size], allow_all<CacheOp>, options, [:put(1), :put(2)])
+  expect summary(report) == (:undecided, (10_000, 10_002), 0, LeftOver {})
+}
+
+test "a set-up may be as long as the budget" {
+  options = Options { setup: 1_000_000 }
+  report = reentry.check(Cache {}, [:size], [:size], allow_all<CacheOp>, options)
+  expect summary(report) == (:undecided, (10_000, 1), 0, LeftOver {})
+}
+
+type CounterOp = notify | add(Int)
+
+// It defers an `add` during `notify`, and loses it unless the total is 0.
+type Counter { total: Int = 0, is_notifying: Bool = false, pending: Int = 0 }
+
+Counter is Component {
+  fn run(edit self, operation: CounterOp, yield: fn(edit Counter, Int)) -> Reply<Int> {
+    match operation {
+      :notify => {
+        @is_notifying = true
+        yield(edit self, 0)
+        @is_notifying = false
+        @total += replace(edit @pending, 0)
+      }
+      :add(amount) if @is_notifying => {
+        if @total == 0 { @pending += amount }
+        return :deferred
+      }
+      :add(amount) => @total += amount
+    }
+
+    :done(0)
+  }
+
+  fn observe(self) -> Int { @total }
+}
+
+fn defer_all(_running: CounterOp, _callback: Int, _attempt: CounterOp) -> Treatment { :defer }
+
+test "a deferred call that's only lost after a set-up is reported" {
+  expect reentry.check(Counter {}, [:notify], [:add(1)], defer_all, Options { calls: 1 }).is_safe()
+
+  report =
+    reentry.check(Counter {}, [:notify], [:add(1)], defer_all, Options { calls: 1, setup: 1 })
+  expect summary(report) == (:unsafe, (2, 0), 3, LeftOver { over_calls: 3 })
+  found = failure(report)
+  expect found.fault == :bad_deferral and found.calls.size == 1 and found.setup == [:add(1)]
+  expect found.trace.last() == :returned(:done(0), 1)
+  expect found.expected.last() == :returned(:done(0), 2)
+}
+
+type StackOp = pop | work | size
+
+type Stack { items: Int = 1 }
+
+Stack is Component {
+  fn run(edit self, operation: StackOp, yield: fn(edit Stack, Int)) -> Reply<Int> {
+    match operation {
+      :pop => if @items == 0 { panic("the stack is empty") } else { @items -= 1 }
+      :work => yield(edit self, 0)
+      :size => return :done(@items)
+    }
+
+    :done(0)
+  }
+
+  fn observe(self) -> Int { @items }
+}
+
+fn check_stack(outer: StackOp, setup: Size, stack: Stack = Stack {}) -> Report<Stack> {
+  reentry.check(stack, [outer], [:size], allow_all<StackOp>, Options { setup }, [:pop])
+}
+
+// A `pop` after any injection would panic, and fail this test.
+test "a call that's only listed for set-ups isn't in the table, or tried after an injection" {
+  expect summary(check_stack(:work, 1)) == (:safe, (1, 0), 4, LeftOver { over_calls: 2 })
+}
+
+test "a call that fails by itself after others fails the check, in a set-up or as the operation" {
+  (outer, setup) = each((StackOp.work, 2), (:pop, 1))
+
+  // A listed operation is also tried after the run from the starting state, twice in each
+  // comparison.
+  sim.allow_panics(if outer == :pop { 5 } else { 1 })
+  expect check_stack(outer, setup) fails FailsAfterSetup(error)
+    and "{error}" == "pop fails with no nested call after pop: it panicked"
+}
+
+test "the error has the calls that came before, and is the usual one if there were none" {
+  sim.allow_panics(1)
+  items = each(0, 2)
+  if items == 0 {
+    expect check_stack(:work, 3, Stack { items }) fails FailsAlone(error)
+      and "{error}" == "pop fails with no nested call: it panicked"
+  } else {
+    expect check_stack(:work, 3, Stack { items }) fails FailsAfterSetup(error)
+      and error.setup == ["pop", "pop"]
+      and "{error}" == "pop fails with no nested call after pop, pop: it panicked"
+  }
+}
