@@ -28,6 +28,12 @@ fn Report.table_text(self) -> Text {
 }
 
 fn Report.counts_text(self) -> Text {
+  setups = @setups else return @injections_text()
+  "{@injections_text()}\nMade {setups.made.with_noun("set-up", "set-ups")}. "
+    + "Left over: {setups.left_over} past the budget."
+}
+
+fn Report.injections_text(self) -> Text {
   LeftOver { over_depth, over_calls, over_budget } = @left_over
   "Tried {@tried().with_noun("injection", "injections")}. Left over: {over_budget} past the budget, "
     + "{over_depth} past the depth and {over_calls} past the number of calls."
@@ -35,6 +41,10 @@ fn Report.counts_text(self) -> Text {
 
 fn failure_text<C: Component>(pair: Pair<C>, failure: Failure<C>) -> Text {
   var lines: List<Text> = ["{pair.attempt} during {pair.outer}: {failure.fault}"]
+  if not failure.setup.is_empty() {
+    lines.push("Set up by: {failure.setup.map(call => "{call}").join(", ")}")
+  }
+
   lines.append(trace_lines(failure.trace, failure.calls.size))
   if not failure.expected.is_empty() {
     lines.push("Expected:")

@@ -107,6 +107,32 @@ test "a set-up may be as long as the budget" {
   expect summary(report) == (:undecided, (10_000, 1), 0, LeftOver {})
 }
 
+test "the set-ups are counted below the injections, and a failure's is below its heading" {
+  expect "{check_put(Options { setup: 2, budget: 5 })}" == """
+    attempt  during put(3)
+    size     UNSAFE
+
+    Tried 1 injection. Left over: 1 past the budget, 0 past the depth and 0 past the number of calls.
+    Made 4 set-ups. Left over: 2 past the budget.
+
+    size during put(3): no permitted ordering of ordinary calls gives these results
+    Set up by: put(1), put(2)
+      put(3)
+        yields 1, state [2]
+          size  <- this call
+            returns 1, state [2]
+        returns 0, state [2, 3]
+    """
+}
+
+test "a failure from the starting state prints no set-up, and setup: 0 prints no count" {
+  full = Cache { keys: [1, 2] }
+  plain = "{check_put(Options {}, full)}"
+  expect plain.contains("UNSAFE") and not plain.contains("set-up") and not plain.contains("Set up")
+  expect "{check_put(Options { setup: 1, budget: 2 }, full)}"
+    == plain.replace("of calls.\n", "of calls.\nMade 0 set-ups. Left over: 2 past the budget.\n")
+}
+
 type CounterOp = notify | add(Int)
 
 // It defers an `add` during `notify`, and loses it unless the total is 0.
@@ -172,7 +198,9 @@ fn check_stack(outer: StackOp, setup: Size, stack: Stack = Stack {}) -> Report<S
 
 // A `pop` after any injection would panic, and fail this test.
 test "a call that's only listed for set-ups isn't in the table, or tried after an injection" {
-  expect summary(check_stack(:work, 1)) == (:safe, (1, 0), 4, LeftOver { over_calls: 2 })
+  report = check_stack(:work, 1)
+  expect summary(report) == (:safe, (1, 0), 4, LeftOver { over_calls: 2 })
+  expect "{report}".ends_with("\nMade 1 set-up. Left over: 0 past the budget.")
 }
 
 test "a call that fails by itself after others fails the check, in a set-up or as the operation" {
