@@ -196,8 +196,8 @@ fn may_come_before(earlier: Record, later: Record, orderings: Orderings) -> Bool
   }
 }
 
-fn explains(order: [Record], actual: Machine, orderings: Orderings) -> Bool {
-  var machine = Machine { design: actual.design }
+fn explains(order: [Record], start: Int, actual: Machine, orderings: Orderings) -> Bool {
+  var machine = Machine { design: actual.design, value: start }
   for at, record in order {
     if not order[at + 1..].all(later => may_come_before(record, later, orderings)) { return false }
     answer = machine.execute(record.op, false, (edit _, _) => {})
@@ -210,6 +210,8 @@ fn explains(order: [Record], actual: Machine, orderings: Orderings) -> Bool {
 type Model {
   design: Design,
   flaw: Flaw? = none,
+  // The machine's value as the outer operation begins.
+  start: Int = 1,
   depth: Int,
   calls: Int,
   orderings: Orderings,
@@ -222,7 +224,7 @@ type Model {
 }
 
 fn Model.play(self, outer: Op, take outside: Outside, flaw: Flaw?) -> (Machine, Outside) {
-  var machine = Machine { design: @design, flaw }
+  var machine = Machine { design: @design, flaw, value: @start }
   outside.call(edit machine, outer, 0)
   (machine, outside)
 }
@@ -236,7 +238,8 @@ fn Model.visit(edit self, outer: Op, choices: [Op?], passed_before: Bool) {
   (machine, outside) = @play(outer, Outside { choices }, @flaw)
   (sound, due) = @play(outer, Outside { choices }, none)
   keeps_policy = outside.seen == due.seen
-  passes = keeps_policy and permutations(sound.log).any(order => explains(order, sound, @orderings))
+  passes = keeps_policy
+    and permutations(sound.log).any(order => explains(order, @start, sound, @orderings))
   calls = choices.count(choice => choice is not none)
   if choices.last() is some(some(attempt)) {
     @tried.increment((outer, attempt))
@@ -431,4 +434,122 @@ test "the injections are as many as the trees that they form" {
   // Catalan numbers count, with a choice of two operations at each node.
   design = Design { bodies: [[], [:call_out]], treatments: [:allow; 8] }
   expect check(design, Options { depth: 4 }).tried() == 1 * 4 + 2 * 8 + 5 * 16 + 14 * 32
+}
+
+type SetupLength = Int where 0 <= it <= 3
+type SetupCalls = List<Op> where it.size <= 3
+
+// Lists the empty set-up and all the others, in the order that they're due.
+fn all_setups(listed: SetupCalls?, max_length: SetupLength) -> List<List<Op>> {
+  calls = Set.of(listed else ops).keys()
+  var all: List<List<Op>> = [[]], longest: List<List<Op>> = [[]]
+  for _ in 0..max_length {
+    longest = longest.flat_map(shorter => calls.map(call => shorter + [call]))
+    all.extend(longest)
+  }
+
+  all
+}
+
+fn Machine.after(self, setup: [Op]) -> Machine {
+  var machine = copy self
+  for op in setup {
+    _ = machine.run(op, (edit _, _) => {})
+  }
+
+  machine
+}
+
+fn Machine.check(self, options: Options, listed: SetupCalls? = none) -> reentry.Report<Machine> {
+  reentry.check(self, ops, ops, treatment(_, _, _, @design), options, listed)
+}
+
+test "with set-ups, the counts are the model's totals, and a failure is from its first state" (
+  design: Design,
+  setup: SetupLength,
+  listed: SetupCalls?,
+  orderings: Orderings,
+) {
+  machine = Machine { design }
+  var model = Model { design, depth: 2, calls: 2, orderings }
+  var first_failures = Map<(Op, Op), (List<Op>, Int)>()
+  for calls in all_setups(listed, setup) {
+    model.start = machine.after(calls).value
+    for outer in ops { model.visit(outer, [], true) }
+    for key, fewest in model.fewest_failing_calls {
+      if not first_failures.has(key) { first_failures[key] = (calls, fewest) }
+    }
+  }
+
+  report = machine.check(Options { setup, orderings, budget: 1_000_000 }, listed)
+  expect report.left_over == model.left_over
+  for pair in report.pairs() {
+    key = (pair.outer, pair.attempt)
+    expect pair.tried == (model.tried.get(key) else 0)
+    expect pair.failure.map(failure => (failure.setup, Int(failure.calls.size)))
+      == first_failures.get(key)
+  }
+}
+
+test "a check with set-ups is the checks begun by hand from each, for as long as its budget lasts" (
+  design: Design,
+  flaw: Flaw?,
+  setup: SetupLength,
+  listed: SetupCalls?,
+  small_budget: u8?,
+) {
+  (machine, all) = (Machine { design, flaw }, all_setups(listed, setup))
+  budget = small_budget.map(small => Int(small)) else 1_000_000
+  var by_hand = List<reentry.Report<Machine>>(), unspent = budget
+  for calls in all {
+    if not calls.is_empty() {
+      if unspent == 0 { break }
+      unspent -= 1
+    }
+
+    one = machine.after(calls).check(Options { budget: unspent })
+    unspent -= one.tried()
+    by_hand.push(one)
+  }
+
+  (made, unmade) = (all[..by_hand.size], all[by_hand.size..])
+  left_over = unmade.count(calls => made.any(shorter => shorter == calls[..calls.size - 1]))
+
+  report = machine.check(Options { setup, budget }, listed)
+  expect report.setups
+    == if setup == 0 { none } else { reentry.SetupCounts { made: made.size - 1, left_over } }
+  expect report.left_over == LeftOver {
+    over_depth: by_hand.sum(one => one.left_over.over_depth),
+    over_calls: by_hand.sum(one => one.left_over.over_calls),
+    over_budget: by_hand.sum(one => one.left_over.over_budget),
+  }
+
+  for at, pair in report.pairs() {
+    pairs = by_hand.map(one => one.pairs()[at])
+    verdicts = pairs.map(one => one.verdict())
+    expect pair.tried == pairs.sum(one => one.tried)
+    if verdicts.find(:unsafe) is some(first) {
+      expect pair.failure
+        == pairs[first].failure.map(found => reentry.Failure { ..found, setup: all[first] })
+    } else if left_over > 0 or verdicts.has(:undecided) {
+      expect pair.verdict() == :undecided
+    } else {
+      expect pair.verdict() == if verdicts.has(:safe) { Verdict.safe } else { :unreachable }
+    }
+  }
+}
+
+test "raising setup never hides or changes a failure, whatever the budget" (
+  design: Design,
+  flaw: Flaw?,
+  setup: SetupLength,
+  listed: SetupCalls?,
+  budget: u8,
+) {
+  machine = Machine { design, flaw }
+  lower = machine.check(Options { setup, budget }, listed)
+  higher = machine.check(Options { setup: setup + 1, budget }, listed)
+  for at, pair in lower.pairs() {
+    expect pair.failure is none or pair.failure == higher.pairs()[at].failure
+  }
 }
