@@ -31,7 +31,7 @@ const limits = RunLimits { yields_per_call: 2, time: 1s }
 // Makes every set-up, and returns the calls that the component got in each.
 fn make_all(calls: [Op], max_length: Size) -> List<Text> {
   var setups = Setups<Diary>.new(Diary {}, calls, max_length), made = List<Text>()
-  while setups.left_over() > 0 {
+  while not setups.is_finished() {
     entries = setups.make_next(limits).entries
     expect setups.calls_of(setups.made) == entries
     made.push(entries.map(entry => "{entry}").join(""))

@@ -18,7 +18,7 @@ pub fn survey<C: Component>(
   proved require has_no_repeats(outers) and has_no_repeats(attempts)
 
   var report = explore(judge, outers, attempts, bounds).report()
-  while setups.left_over() > 0 and report.tried() + setups.made < bounds.budget {
+  while not setups.is_finished() and report.tried() + setups.made < bounds.budget {
     start = setups.make_next(judge.limits)
     rest = Bounds { ..bounds, budget: bounds.budget - report.tried() - setups.made }
     found = explore(Judge { ..judge, start }, outers, attempts, rest) catch FailsAlone(alone) {
@@ -29,7 +29,7 @@ pub fn survey<C: Component>(
   }
 
   // A set-up that isn't made could have led on to any injection.
-  if setups.left_over() > 0 {
+  if not setups.is_finished() {
     for edit row in report.rows { cut_short(edit row) }
   }
 
