@@ -87,10 +87,18 @@ pub fn check<C: Component>(
   }
 
   // The budget is kept, and is all spent before anything is left over for it.
-  claim if succeeds { spent(result) <= options.budget }
+  claim if succeeds { result.tried() + setups_made(result) <= options.budget }
   claim if succeeds and result.left_over.over_budget > 0 {
-    spent(result) == options.budget and not result.is_safe()
+    result.tried() + setups_made(result) == options.budget and not result.is_safe()
   }
+
+  // A set-up is only left over for the budget, and then every pair that isn't unsafe is undecided.
+  claim if succeeds and result.setups is some(counts) and counts.left_over > 0 {
+    result.tried() + counts.made == options.budget
+      and result.rows.all(row => row.all(pair => pair.verdict() is :unsafe | :undecided))
+  }
+
+  claim if succeeds { (result.setups is none) == (options.setup == 0) }
 
   listed = distinct(operations + attempts)
   survey(
@@ -105,10 +113,8 @@ pub fn check<C: Component>(
     distinct(attempts),
     options.bounds(),
     Setups<C>.new(start, distinct(setup_calls else listed), options.setup),
-  )
+  ).report()
 }
-
-spec fn spent<C: Component>(found: Report<C>) -> Int { found.tried() + (found.setups?.made else 0) }
 
 fn Options.bounds(self) -> Bounds {
   // What's given is used as it is.
@@ -129,6 +135,8 @@ fn distinct<T: Copy + Owned + Equal>(items: [T]) -> List<T> {
   for item in items { kept.push_unique(item) }
   kept
 }
+
+spec fn setups_made<C: Component>(found: Report<C>) -> Int { found.setups?.made else 0 }
 
 // An operation that holds a NaN isn't equal to itself.
 spec fn is_same<T: Equal>(a: T, b: T) -> Bool { a == b or identical(a, b) }

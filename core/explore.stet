@@ -221,6 +221,20 @@ pub spec fn follows<C: Component>(
 
 pub spec fn Exploration.is_finished(self) -> Bool { @runs.size == @search.routes.size }
 
+// Whether this is a finished exploration of these calls, to the same depth and number of calls.
+pub spec fn Exploration.is_whole(
+  self,
+  outers: [C.Operation],
+  attempts: [C.Operation],
+  bounds: Bounds,
+) -> Bool {
+  @is_finished()
+    and identical(@outers, outers)
+    and identical(@attempts, attempts)
+    and @search.bounds.depth == bounds.depth
+    and @search.bounds.calls == bounds.calls
+}
+
 pub spec fn has_no_repeats<T: Equal>(items: [T]) -> Bool {
   every j in 0..items.size {
     every i in 0..j { items[i] != items[j] }

@@ -75,7 +75,15 @@ pub fn Report.pair(self, outer: C.Operation, attempt: C.Operation) -> Pair<C>? {
 
 pub fn Report.pairs(self) -> List<Pair<C>> { @rows.flat_map(row => row) }
 
-pub fn Report.tried(self) -> Int { @rows.sum(row => row.sum(pair => pair.tried)) }
+pub fn Report.tried(self) -> Int {
+  claim result == tried_in(@rows)
+
+  @rows.sum(row => row.sum(pair => pair.tried))
+}
+
+pub spec fn tried_in<C: Component>(rows: [List<Pair<C>>]) -> Int {
+  rows.sum(row => row.sum(pair => pair.tried))
+}
 
 // Whether every injection within the options' `depth`, `calls` and `setup` was tried and passed.
 // It's false if there were none, so that a component which forgets to yield doesn't pass.

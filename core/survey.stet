@@ -4,9 +4,12 @@ import ./component { Component }
 import ./contain { Canceled }
 import ./explore { FailsAlone, cut_short, explore, has_no_repeats }
 import ./judge { Judge }
-import ./report { Failure, Pair, Report, SetupCounts }
+import ./report { Pair, Report, SetupCounts, tried_in }
 import ./search { Bounds }
 import ./setups { FailsAfterSetup, Setups, after_setup }
+import ./totals { Totals }
+
+pub data Survey<C: Component> { setups: Setups<C>, totals: Totals<C> }
 
 pub fn survey<C: Component>(
   judge: Judge<C>,
@@ -14,44 +17,95 @@ pub fn survey<C: Component>(
   attempts: List<C.Operation>,
   bounds: Bounds,
   take setups: Setups<C>,
-) -> Report<C> fails FailsAlone | FailsAfterSetup | Canceled {
-  proved require has_no_repeats(outers) and has_no_repeats(attempts)
+) -> Survey<C> fails FailsAlone | FailsAfterSetup | Canceled {
+  proved require has_no_repeats(outers) and has_no_repeats(attempts) and setups.made == 0
 
-  var report = explore(judge, outers, attempts, bounds).report()
-  while not setups.is_finished() and report.tried() + setups.made < bounds.budget {
+  // The starting state and each set-up that was made have had a whole exploration.
+  claim if succeeds {
+    result.totals.explorations.size == result.setups.made + 1
+      and result.totals.explorations.all(one => one.is_whole(outers, attempts, bounds))
+  }
+
+  claim if succeeds {
+    identical(result.setups.calls, old setups.calls)
+      and identical(result.totals.setup_calls, old setups.calls)
+      and result.setups.max_length == old setups.max_length
+  }
+
+  // Every outer operation has a pair with every attempt.
+  claim if succeeds { is_table_of(result.totals.rows, outers, attempts) }
+
+  // The budget is kept, and is all spent before a set-up or an injection is left over for it.
+  claim if succeeds { result.spent() <= bounds.budget }
+  claim if succeeds
+      and (result.totals.left_over.over_budget > 0 or not result.setups.is_finished()) {
+    result.spent() == bounds.budget
+  }
+
+  var totals = Totals(explore(judge, outers, attempts, bounds), setups)
+  while not setups.is_finished() and totals.tried() + setups.made < bounds.budget {
+    invariant totals.explorations.size == setups.made + 1
+    invariant totals.explorations.all(one => one.is_whole(outers, attempts, bounds))
+    invariant identical(totals.setup_calls, setups.calls)
+    invariant tried_in(totals.rows) + setups.made <= bounds.budget
+    invariant totals.left_over.over_budget == 0
+      or tried_in(totals.rows) + setups.made == bounds.budget
+
     start = setups.make_next(judge.limits)
-    rest = Bounds { ..bounds, budget: bounds.budget - report.tried() - setups.made }
-    found = explore(Judge { ..judge, start }, outers, attempts, rest) catch FailsAlone(alone) {
+    from_there = Judge { ..judge, start, follow_ups: copy judge.follow_ups }
+    rest = Bounds { ..bounds, budget: bounds.budget - totals.tried() - setups.made }
+    found = explore(from_there, copy outers, copy attempts, rest) catch FailsAlone(alone) {
       fail after_setup(setups.calls_of(setups.made), alone)
     }
 
-    add_state(edit report, found.report(), setups)
+    prove totals.left_over.over_budget == 0
+    prove tried_in(found.rows) == found.search.routes.size - outers.size
+    prove found.search.left_over.over_budget == 0 or tried_in(found.rows) == rest.budget
+    totals.add(found, setups)
   }
 
+  Survey { setups, totals }
+}
+
+pub fn Survey.report(self) -> Report<C> {
+  // The table is that of the totals, but no pair is safe while a set-up is left over.
+  claim identical(result.rows, @totals.rows.map(row => row.map(pair => Pair {
+    ..pair,
+    is_cut_short: pair.is_cut_short or not @setups.is_finished(),
+  })))
+
+  claim tried_in(result.rows) == tried_in(@totals.rows) and result.left_over == @totals.left_over
+  claim if result.setups is some(counts) {
+    counts.made == @setups.made and (counts.left_over == 0) == @setups.is_finished()
+  }
+
+  claim (result.setups is none) == (@setups.max_length == 0)
+  claim if result.setups is none { @setups.made == 0 }
+
+  var report = Report { rows: @totals.rows, left_over: @totals.left_over }
+
   // A set-up that isn't made could have led on to any injection.
-  if not setups.is_finished() {
+  if not @setups.is_finished() {
     for edit row in report.rows { cut_short(edit row) }
   }
 
-  if setups.max_length > 0 {
-    report.setups = SetupCounts { made: setups.made, left_over: setups.left_over() }
+  if @setups.max_length > 0 {
+    report.setups = SetupCounts { made: @setups.made, left_over: @setups.left_over() }
   }
 
   report
 }
 
-// Adds what was found after the latest set-up. A pair keeps the first failure that it gets.
-fn add_state<C: Component>(edit report: Report<C>, found: Report<C>, setups: Setups<C>) {
-  for outer, row in found.rows {
-    for attempt, later in row {
-      edit pair = report.rows[outer][attempt]
-      pair.tried += later.tried
-      if later.is_cut_short { pair.is_cut_short = true }
-      if pair.failure is none and later.failure is some(failure) {
-        pair.failure = Failure { ..failure, setup: setups.calls_of(setups.made) }
-      }
+pub spec fn is_table_of<C: Component>(
+  rows: [List<Pair<C>>],
+  outers: [C.Operation],
+  attempts: [C.Operation],
+) -> Bool {
+  rows.size == outers.size and every outer, row in rows {
+    row.size == attempts.size and every attempt, pair in row {
+      identical(pair.outer, outers[outer]) and identical(pair.attempt, attempts[attempt])
     }
   }
-
-  report.left_over = report.left_over.plus(found.left_over)
 }
+
+pub spec fn Survey.spent(self) -> Int { tried_in(@totals.rows) + @setups.made }

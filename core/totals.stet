@@ -1,0 +1,194 @@
+// Adds up what was found from each state, in one table.
+
+import ./component { Component }
+import ./explore { Exploration }
+import ./report { Failure, Pair, tried_in }
+import ./search { LeftOver }
+import ./setups { Setups, choices }
+
+// `explorations` has the starting state's, and then one for each set-up, by its number.
+pub type Totals<C: Component> {
+  pub readonly rows: List<List<Pair<C>>>,
+  pub readonly left_over: LeftOver,
+  pub readonly explorations: ProofOnly<List<Exploration<C>>>,
+  pub readonly setup_calls: ProofOnly<List<C.Operation>>,
+}
+  claim @explorations.size > 0
+  claim every one in @explorations { have_same_pairs(@rows, one.rows) }
+  // The counts are totals, and a pair is cut short or has a failure if that's so from any state.
+  claim @left_over.over_depth == @explorations.sum(one => one.search.left_over.over_depth)
+  claim @left_over.over_calls == @explorations.sum(one => one.search.left_over.over_calls)
+  claim @left_over.over_budget == @explorations.sum(one => one.search.left_over.over_budget)
+  claim every outer, row in @rows {
+    every attempt, pair in row {
+      pair.tried == @explorations.sum(one => one.rows[outer][attempt].tried)
+    }
+  }
+  claim every outer, row in @rows {
+    every attempt, pair in row {
+      pair.is_cut_short == @explorations.any(one => one.rows[outer][attempt].is_cut_short)
+    }
+  }
+  claim every outer, row in @rows {
+    every attempt, pair in row {
+      (pair.failure is none) == @explorations.all(one => one.rows[outer][attempt].failure is none)
+    }
+  }
+  claim @left_over.over_budget == 0 or @rows.any(row => row.any(pair => pair.is_cut_short))
+  // The failure is from the first such state, and has that set-up's calls.
+  claim every outer, row in @rows {
+    every attempt, pair in row {
+      every number, one in @explorations {
+        if one.rows[outer][attempt].failure is some(found) and every earlier in 0..number {
+          @explorations[earlier].rows[outer][attempt].failure is none
+        } {
+          pair.failure is some(kept) and is_with_setup(kept, found, @setup_calls, number)
+        }
+      }
+    }
+  }
+
+pub fn Totals.new(first: Exploration<C>, setups: Setups<C>) -> Totals<C> {
+  Totals {
+    rows: first.rows,
+    left_over: first.search.left_over,
+    explorations: proof_only([first]),
+    setup_calls: proof_only(setups.calls),
+  }
+}
+
+pub fn Totals.tried(self) -> Int {
+  claim result == tried_in(@rows)
+
+  @rows.sum(row => row.sum(pair => pair.tried))
+}
+
+// Adds what was found after the latest set-up.
+pub fn Totals.add(edit self, found: Exploration<C>, setups: Setups<C>) {
+  proved require have_same_pairs(@rows, found.rows)
+  proved require setups.made == @explorations.size and identical(setups.calls, @setup_calls)
+
+  claim identical(@explorations, old @explorations + [found])
+  claim tried_in(@rows) == tried_in(old @rows) + tried_in(found.rows)
+
+  add_rows(edit @rows, found.rows, setups)
+  @left_over = @left_over.plus(found.search.left_over)
+  @explorations = proof_only(@explorations + [found])
+}
+
+fn add_rows<C: Component>(
+  edit rows: List<List<Pair<C>>>,
+  later: [List<Pair<C>>],
+  setups: Setups<C>,
+) {
+  proved require have_same_pairs(rows, later) and setups.made > 0
+
+  spec before = old rows
+
+  claim have_same_pairs(rows, before)
+  claim every outer, row in rows {
+    every attempt, pair in row {
+      is_sum_of(pair, before[outer][attempt], later[outer][attempt], setups)
+    }
+  }
+
+  claim tried_in(rows) == tried_in(before) + tried_in(later)
+
+  for outer, edit row in rows {
+    invariant rows.size == before.size and identical(rows[outer..], before[outer..])
+    invariant every done in 0..outer {
+      is_row_sum_of(rows[done], before[done], later[done], setups)
+    }
+
+    invariant tried_in(rows[..outer]) == tried_in(before[..outer]) + tried_in(later[..outer])
+
+    add_row(edit row, later[outer], setups)
+  }
+}
+
+fn add_row<C: Component>(edit row: List<Pair<C>>, later: [Pair<C>], setups: Setups<C>) {
+  proved require row.size == later.size and setups.made > 0
+
+  spec before = old row
+
+  claim is_row_sum_of(row, before, later, setups)
+  claim row.sum(pair => pair.tried)
+      == before.sum(pair => pair.tried) + later.sum(pair => pair.tried) by {
+    sums_add(row, before, later, pair => pair.tried)
+  }
+
+  for attempt, edit pair in row { add_pair(edit pair, later[attempt], setups) }
+}
+
+fn add_pair<C: Component>(edit pair: Pair<C>, later: Pair<C>, setups: Setups<C>) {
+  proved require setups.made > 0
+
+  claim is_sum_of(pair, old pair, later, setups)
+
+  pair.tried += later.tried
+  if later.is_cut_short { pair.is_cut_short = true }
+  if pair.failure is none and later.failure is some(failure) {
+    pair.failure = Failure { ..failure, setup: setups.calls_of(setups.made) }
+  }
+}
+
+spec fn is_row_sum_of<C: Component>(
+  sum: [Pair<C>],
+  earlier: [Pair<C>],
+  later: [Pair<C>],
+  setups: Setups<C>,
+) -> Bool {
+  sum.size == earlier.size == later.size
+    and every attempt, pair in sum { is_sum_of(pair, earlier[attempt], later[attempt], setups) }
+}
+
+// A pair keeps the first failure that it gets.
+spec fn is_sum_of<C: Component>(
+  sum: Pair<C>,
+  earlier: Pair<C>,
+  later: Pair<C>,
+  setups: Setups<C>,
+) -> Bool {
+  identical(sum.outer, earlier.outer)
+    and identical(sum.attempt, earlier.attempt)
+    and sum.tried == earlier.tried + later.tried
+    and sum.is_cut_short == (earlier.is_cut_short or later.is_cut_short)
+    and if earlier.failure is none and later.failure is some(found) {
+      sum.failure is some(kept) and is_with_setup(kept, found, setups.calls, setups.made)
+    } else {
+      identical(sum.failure, earlier.failure)
+    }
+}
+
+proof fn sums_add<T: Exact>(both: [T], first: [T], second: [T], f: fn(T) -> Int) {
+  require both.size == first.size == second.size
+  require every at in 0..both.size { f(both[at]) == f(first[at]) + f(second[at]) }
+
+  claim both.sum(f) == first.sum(f) + second.sum(f)
+
+  decreases both.size
+
+  last = both.size - 1
+  if last >= 0 { sums_add(both[..last], first[..last], second[..last], f) }
+}
+
+pub spec fn have_same_pairs<C: Component>(rows: [List<Pair<C>>], others: [List<Pair<C>>]) -> Bool {
+  rows.size == others.size and every outer, row in rows {
+    row.size == others[outer].size and every attempt, pair in row {
+      identical(pair.outer, others[outer][attempt].outer)
+        and identical(pair.attempt, others[outer][attempt].attempt)
+    }
+  }
+}
+
+// Whether `kept` is `found`, with the calls of the set-up that has this number.
+pub spec fn is_with_setup<C: Component>(
+  kept: Failure<C>,
+  found: Failure<C>,
+  calls: [C.Operation],
+  number: Int,
+) -> Bool {
+  if number == 0 { return identical(kept, found) }
+  identical(kept, Failure { ..found, setup: kept.setup })
+    and identical(kept.setup, choices(number, calls.size).map(choice => calls[choice]))
+}
