@@ -25,7 +25,7 @@ pub proof fn tries_nothing_twice<C: Component>(
 }
 
 // Take any run, one of its openings that's within the bounds, and any attempt. That injection was
-// tried too, unless the budget ran out and none of the outer operation's pairs is called safe.
+// tried too, unless the budget ran out and all of the outer operation's pairs are cut short.
 pub proof fn misses_nothing<C: Component>(
   exploration: Exploration<C>,
   number: Int,
@@ -42,7 +42,7 @@ pub proof fn misses_nothing<C: Component>(
   require made.run.openings.has(opening) and script.injected.all(call => call.at < opening.at)
   require opening.depth <= bounds.depth and script.injected.size < bounds.calls
   require exploration.search.left_over.over_budget == 0
-    or exploration.rows[made.route.outer].any(pair => pair.verdict() == :safe)
+    or exploration.rows[made.route.outer].any(pair => not pair.is_cut_short)
 
   claim any next in exploration.runs {
     adds_call(next.run.script, script, opening.at, exploration.attempts[attempt])

@@ -1,5 +1,7 @@
 // Explores from the starting state, and then from the state after each set-up, on one budget.
 
+part survey_laws
+
 import ./component { Component }
 import ./contain { Canceled }
 import ./explore { FailsAlone, cut_short, explore, has_no_repeats }
