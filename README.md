@@ -57,10 +57,95 @@ withdraw(7) during withdraw(7): no permitted ordering of ordinary calls gives th
 In a test, write `expect report.is_safe()`. [demo/main.stet](demo/main.stet) checks an event
 emitter, and then mends it by deferring and refusing calls.
 
+## Set-ups
+
+A fault may only show from some states. A *set-up* is a sequence of ordinary calls that's made from
+your starting state before the outer operation, with nothing injected. This cache
+([demo/cache.stet](demo/cache.stet)) only calls its listener when it's full, so from empty its pair
+would be unreachable.
+
+```stet
+import me/reentry { Component, Reply, Treatment }
+
+type Operation = put(Int) | size
+type Cache { keys: List<Int> = [] }
+
+Cache is Component {
+  fn run(edit self, operation: Operation, yield: fn(edit Cache, Text)) -> Reply<Int> {
+    if operation is :put(key) and not @keys.has(key) {
+      if @keys.size == 2 {
+        oldest = @keys.remove(0)
+        yield(edit self, "evicted {oldest}")
+      }
+
+      @keys.push(key)
+    }
+
+    :done(@keys.size)
+  }
+
+  fn observe(self) -> List<Int> { @keys }
+}
+
+fn policy(_running: Operation, _callback: Text, _attempt: Operation) -> Treatment { :allow }
+
+fn main() {
+  options = reentry.Options { setup: 2 }
+  report = reentry.check(Cache {}, [:put(3)], [:size], policy, options, [:put(1), :put(2)])
+  Console.print("{report}")
+}
+```
+
+```text
+attempt  during put(3)
+size     UNSAFE
+
+Tried 4 injections. Left over: 0 past the budget, 0 past the depth and 2 past the number of calls.
+Made 6 set-ups. Left over: 0 past the budget.
+
+size during put(3): no permitted ordering of ordinary calls gives these results
+Set up by: put(1), put(2)
+  put(3)
+    yields evicted 1, state [2]
+      size  <- this call
+        returns 1, state [2]
+    returns 2, state [2, 3]
+```
+
+The last argument lists the calls that set-ups use, each as often as they like. It defaults to your
+operations, followed by your attempts, and an empty list gives no set-ups. It adds nothing to the
+table, or to the calls that are tried after each injection.
+
+The starting state is checked first, and then the state after each set-up: shorter ones first, and
+those of one length in the list's order. There's one table for them all. A pair is unsafe if it's
+unsafe from any state, and its failure is from the first of those. A set-up's calls don't count
+toward `depth` or `calls`, and each has its own `max_yields` and `max_time`.
+
+**Set-ups multiply quickly,** and those that reach the same state aren't merged.
+
+| Calls in the list | `setup: 1` | `setup: 2` | `setup: 3` | `setup: 4` | `setup: 6` |
+|-|-:|-:|-:|-:|-:|
+| 2 | 2 | 6 | 14 | 30 | 126 |
+| 5 | 5 | 30 | 155 | 780 | 19,530 |
+| 10 | 10 | 110 | 1,110 | 11,110 | 1,111,110 |
+
+Each costs 1 of the budget, as does every injection from its state. So with 100 injections from each
+state, the default budget covers fewer than 100 set-ups. If any is left over, every pair that isn't
+unsafe is undecided, so keep the list short. A copy of your component is held for each set-up that
+has yet to be extended.
+
+**A call that's invalid in some state should answer with an error,** since set-ups try every order.
+For instance, `pop` on an empty stack should reply `:done(:empty)`. If it panics, is stopped, or
+replies `:refused` or `:deferred`, the whole check fails:
+
+```text
+pop fails with no nested call after push, pop: it panicked
+```
+
 ## What you provide
 
-`check(start, operations, attempts, policy, options)` runs each of `operations` on a copy of
-`start`. `attempts` are the calls that a callback may make.
+`check(start, operations, attempts, policy, options, setup_calls)` runs each of `operations` on a
+copy of `start`. `attempts` are the calls that a callback may make. The last two are optional.
 
 **A component** has two methods. Its types need `==` and have to be printable, so wrap an optional
 answer in a variant of your own. Do the same for a float that may be NaN, which isn't equal to
@@ -87,7 +172,8 @@ deferred call waits for the outermost running operation that defers it, and no f
 |-|-|-|
 | `depth` | 2 | How deep calls may nest. |
 | `calls` | The larger of `depth` and 2 | How many calls one injection may have, whether nested or in turn. A number that you give is used as it is, even 0 or 1. A fault that needs more calls is missed, such as a queue with room for just two when `calls` is 2. |
-| `budget` | 10,000 | How many injections to try. Those with fewer calls go first. |
+| `setup` | 0 | The most calls that a set-up may have. |
+| `budget` | 10,000 | How many injections to try and set-ups to make, in all. From each state, injections with fewer calls go first. |
 | `orderings` | `:linearizable` | A nested call may count as before or after those that it's inside, and other calls keep their order. With `:outer_first` it has to count as after. `:any_order` only keeps a deferred call after the calls that ended before it ran. |
 | `max_yields` | 1,000 | A run is stopped once it has yielded more than this for each of its calls. |
 | `max_time` | 1s | A run is stopped once it has used this much CPU time, or if it's still waiting, as for a lock, this long after it began. |
@@ -99,14 +185,17 @@ one. Its `verdict()` is one of these:
 
 | Verdict | Meaning |
 |-|-|
-| `:safe` | Within `depth` and `calls`, that attempt never made a passing run fail, and wasn't found to be treated wrongly in one that already failed. It may still fail after a call that's unsafe. |
-| `:unsafe` | It did, or it was. `pair.failure` has the `fault`, the `trace`, and the nested `calls`, of which the last is the one that fails. |
+| `:safe` | Within `depth`, `calls` and `setup`, that attempt never made a passing run fail, and wasn't found to be treated wrongly in one that already failed. It may still fail after a call that's unsafe. |
+| `:unsafe` | It did, or it was. `pair.failure` has the `fault`, the `setup` that came first, the `trace`, and the nested `calls`, of which the last is the one that fails. |
 | `:undecided` | Nothing failed, but the budget ran out. |
-| `:unreachable` | Nothing could be injected, as when the outer operation never yields. |
+| `:unreachable` | Nothing could be injected from any state, as when the outer operation never yields. |
 
 `report.is_safe()` is true if some pair is safe, and none is unsafe or undecided. `report.tried()`
 counts the injections, and `report.left_over` counts those that were found and not tried, as
-`over_budget`, `over_depth` and `over_calls`. More may lie behind each of those.
+`over_budget`, `over_depth` and `over_calls`. More may lie behind each of those. They're totals
+over all states. If `setup` is above 0, `report.setups` has how many set-ups were `made`, and how
+many were `left_over`: not made, within `setup`, and one call longer than one that was made or than
+the empty one.
 
 A nested call that makes a passing run panic or hang is unsafe. Such a stop is also logged, and
 fails a Stet test unless that calls `sim.allow_panics`. An injection that fails without its last
@@ -122,10 +211,12 @@ Deferred calls are only told apart by their callbacks and the observed state. So
 lost, repeated or reordered, a later call in that run may be blamed wrongly. Mend the failure with
 the fewest calls first, and check again.
 
-`check` itself fails with `FailsAlone` if an operation goes wrong with nothing injected, and with
-`Canceled` if its task is canceled.
+`check` itself fails with `FailsAlone` if an operation or a set-up's call goes wrong with nothing
+injected. If other calls came before it, the error is `FailsAfterSetup`, whose `setup` lists them.
+It fails with `Canceled` if its task is canceled.
 
-A million injections into the demo's emitter take 20 to 55 seconds, and under 40 MB.
+A million injections into the demo's emitter take 20 to 55 seconds, and under 40 MB. A million
+set-ups of four of its calls, with nothing to inject, take about 10 seconds and 100 MB.
 
 ## What's proved and what's tested
 
@@ -134,7 +225,7 @@ take a run's trace and its opportunities as the package recorded them. It's only
 fails just when it should, that it returns the proved table and counts unchanged, and how they
 print.
 
-**Which injections are tried**
+**Which injections are tried,** from each state
 - Proved: take any run that `check` makes, any opportunity after that run's calls that's within
   `depth` and `calls`, and any attempt. That injection is tried too, unless the budget is used up,
   and then none of the outer operation's pairs is called safe.
@@ -146,6 +237,20 @@ print.
 - Only tested: that a run makes each of its calls at the right place and records every opportunity,
   that a repeat stays within `depth` and `calls` too, and that `check` passes on each limit and
   option but `budget`.
+
+**Set-ups**
+- Proved: no set-up is made twice or is longer than `setup`, shorter ones come first, and each is
+  made by one ordinary call from the state that a shorter one left.
+- Proved: unless the budget is used up, every sequence of the list's calls within `setup` is made.
+  Those left over are counted exactly, and then every pair that isn't unsafe is undecided.
+- Proved: set-ups and injections together never exceed the budget.
+- Proved: there's one whole check for the starting state and one for each set-up that's made, and
+  the counts are their totals. A pair is unsafe just if one of those checks calls it so, and has the
+  failure from the first, with that set-up's calls.
+- Only tested: that each of those checks begins from the state that its set-up left, and so agrees
+  with one begun there by hand. So is that raising `setup` never hides or changes a failure.
+- Only tested: which calls are in the list, the order among set-ups of one length, and what the
+  errors hold.
 
 **Verdicts**
 - Proved: every listed operation has a pair with every listed attempt, and there are no others. A
@@ -183,6 +288,7 @@ These would panic on a bug in the package.
 
 **The tests** compare the counts, the verdicts and the sizes of the failures with a slow model that
 tries every permutation (tests/model.tests). Its components are generated, and either keep a
-generated policy or break a refusal or a deferral in one of eight ways. Hand-written components
+generated policy or break a refusal or a deferral in one of eight ways. With set-ups, reports are
+also compared with checks begun by hand from each state, on any budget. Hand-written components
 cover 15 sound and faulty event buses, mistreated calls in runs that already fail, damage that only
 a later call or a second injection shows, NaNs, panics, endless loops and endless waits.
