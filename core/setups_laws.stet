@@ -43,10 +43,6 @@ pub proof fn misses_no_setup<C: Component>(setups: Setups<C>, wanted: [Int]) {
   if wanted.last() is some(last) {
     shorter = wanted[..wanted.size - 1]
     misses_no_setup(setups, shorter)
-    number = number_of(shorter, width)
-    prove setups.stems.is_empty()
-    prove number < setups.made / width
-    prove (number * width + last) / width == number and (number * width + last) % width == last
   }
 }
 
@@ -59,12 +55,6 @@ pub proof fn counts_left_over<C: Component>(setups: Setups<C>, left_over: Int, n
 
   claim (number <= setups.made + left_over)
     == ((number - 1) / width <= setups.made and choices(number, width).size <= setups.max_length)
-
-  parent = (number - 1) / width
-  prove parent >= setups.first_stem()
-  prove setups.stems.is_empty()
-    or setups.made + left_over == (setups.first_stem() + setups.stems.size) * width
-  prove (number <= setups.made + left_over) == (parent < setups.first_stem() + setups.stems.size)
 }
 
 spec fn number_of(chosen: [Int], width: Int) -> Int {

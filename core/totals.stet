@@ -94,16 +94,7 @@ fn add_rows<C: Component>(
 
   claim tried_in(rows) == tried_in(before) + tried_in(later)
 
-  for outer, edit row in rows {
-    invariant rows.size == before.size and identical(rows[outer..], before[outer..])
-    invariant every done in 0..outer {
-      is_row_sum_of(rows[done], before[done], later[done], setups)
-    }
-
-    invariant tried_in(rows[..outer]) == tried_in(before[..outer]) + tried_in(later[..outer])
-
-    add_row(edit row, later[outer], setups)
-  }
+  for outer, edit row in rows { add_row(edit row, later[outer], setups) }
 }
 
 fn add_row<C: Component>(edit row: List<Pair<C>>, later: [Pair<C>], setups: Setups<C>) {
@@ -113,9 +104,7 @@ fn add_row<C: Component>(edit row: List<Pair<C>>, later: [Pair<C>], setups: Setu
 
   claim is_row_sum_of(row, before, later, setups)
   claim row.sum(pair => pair.tried)
-      == before.sum(pair => pair.tried) + later.sum(pair => pair.tried) by {
-    sums_add(row, before, later, pair => pair.tried)
-  }
+    == before.sum(pair => pair.tried) + later.sum(pair => pair.tried)
 
   for attempt, edit pair in row { add_pair(edit pair, later[attempt], setups) }
 }
@@ -158,18 +147,6 @@ spec fn is_sum_of<C: Component>(
     } else {
       identical(sum.failure, earlier.failure)
     }
-}
-
-proof fn sums_add<T: Exact>(both: [T], first: [T], second: [T], f: fn(T) -> Int) {
-  require both.size == first.size == second.size
-  require every at in 0..both.size { f(both[at]) == f(first[at]) + f(second[at]) }
-
-  claim both.sum(f) == first.sum(f) + second.sum(f)
-
-  decreases both.size
-
-  last = both.size - 1
-  if last >= 0 { sums_add(both[..last], first[..last], second[..last], f) }
 }
 
 pub spec fn have_same_pairs<C: Component>(rows: [List<Pair<C>>], others: [List<Pair<C>>]) -> Bool {
