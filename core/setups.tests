@@ -85,3 +85,7 @@ test "a later call that goes wrong fails with the calls before it, in order" {
     fault: :not_allowed,
   }
 }
+
+test "a cancel isn't blamed on the call that was waiting" {
+  expect tasks.limit_waits(250ms, () => make_all([:sleeps], 1)) fails Canceled {}
+}

@@ -77,3 +77,10 @@ test "wherever a NaN shows, a component that keeps its policy isn't said to brea
   expect found.all(fault => fault == :not_repeatable)
   expect found.is_empty() == (gauge.treatment == :refuse)
 }
+
+test "a NaN that only a set-up's call answers doesn't fail the check" {
+  (gauge, allow) = (Gauge { treatment: :allow }, policy(_, _, _, :allow))
+  report =
+    reentry.check(gauge, [:publish], [:publish], allow, Options { setup: 2 }, [:clear, :mean])
+  expect report.is_safe() and report.setups?.made == 6
+}
