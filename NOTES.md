@@ -1,15 +1,7 @@
 # Notes
 
 ## Open questions
-- Which existing programs may set-ups stop from compiling? The ticket says none, but Stet refuses a
-  pattern that leaves out a field without `..`, and a list of failures that leaves out a type.
-  - `Options`, `Report` and `Failure` each need a new field, so a pattern that names all the fields
-    of one now needs `..`.
-  - The error has to hold the earlier calls. A field for them would break every
-    `fails FailsAlone { operation: …, fault: … }`, which this package's own tests use. So
-    `FailsAlone` is as it was, and the error after one or more calls is a new `FailsAfterSetup`. A
-    program that lists or matches all of `check`'s failures has to add that. Would you rather have
-    the one error, with a third field?
+None.
 
 ## Rules that must always hold
 1. Every injection that I can reach within my depth, calls and budget is tried, and none is tried
@@ -28,11 +20,16 @@
 10. A deferred call that takes effect again when its injection is repeated is reported, however many
     calls that injection has.
 11. Unless the budget runs out, a pair is unsafe exactly when a check without set-ups calls it so,
-    begun by hand from my starting state or from some set-up's.
+    begun by hand from my starting state or from some set-up's. That includes the set-ups that
+    skipping leaves unmade, so long as any key that I give tells my states apart.
 12. No set-up is made twice, set-ups and injections together never exceed the budget, and no pair is
     called safe while a set-up is left over.
 13. Raising `setup` never hides a failure, whatever the budget: an unsafe pair stays unsafe with the
     same failure, unless the check itself fails.
+14. When I ask to skip, a set-up that reaches nothing new costs exactly 1 of the budget: nothing is
+    injected from it, and nothing is made from it.
+15. Asking to skip never spends more of the budget than the same check does without it, so long as
+    that check returns a report.
 
 ## Other rules
 - `calls` is a limit, beside the spec's depth and budget, since a callback can make any number of
@@ -74,6 +71,12 @@
 - An ordering doesn't match if one of its ordinary calls panics or outlasts `max_time`.
 - A set-up that takes the last of the budget still has its state checked. Its outer operations are
   run alone, and the injections that they lead on to are left over.
-- Set-ups that reach the same state are each made and checked.
+- Unless I ask to skip, set-ups that reach the same state are each made and checked.
+- For skipping, a state is the whole component, and not just what `observe` shows. `==` isn't enough
+  to compare two, since it ignores the order of a Map or a Set, which callbacks can show.
+- A set-up that reaches nothing new still fails the check if its own call goes wrong.
+- The count of set-ups that reached nothing new is printed with commas, as the count made is.
 - A set-up's call only has to finish and reply `:done`. Its results aren't compared with anything,
   so a NaN in them doesn't fail the check.
+- `FailsAlone` and `FailsAfterSetup` stay two errors. A report or the options may gain a field in
+  any release, so a pattern for one should end with `..`.
