@@ -1,8 +1,9 @@
 // Makes the set-ups one at a time: shorter ones first, and those of one length in the list's order.
 //
-// They're numbered in that order, from 0 for the empty one. If the list has `width` calls, set-up n
-// followed by call c is number `n * width + c + 1`. So a set-up's number says what its calls are,
-// and it takes just one call to make, from the state that was kept after set-up n.
+// They're numbered in that order, from 0 for the empty one. Longer ones are made from those that
+// are kept. If the list has `width` calls, set-up `kept[n]` followed by call c is number
+// `n * width + c + 1`. So a set-up's number says which one it extends and by which call, and it
+// takes just that call to make.
 
 part setups_laws
 
@@ -31,36 +32,44 @@ pub type Setups<C: Component> {
   pub readonly max_length: Size,
   // How many have been made, which is also the number of the latest.
   pub readonly made: Size = 0,
+  // The numbers of those that are checked and extended.
+  pub readonly kept: List<Size> = [0],
   stems: Deque<Stem<C>>,
   pub readonly start: ProofOnly<C>,
   // The last call of each set-up that was made.
   pub readonly runs: ProofOnly<List<Run<C>>> = proof_only([]),
+  // For each set-up, by its number, the positions of its calls in the list.
+  pub readonly choices: ProofOnly<List<List<Int>>> = proof_only([[]]),
 }
-  claim @runs.size == @made
+  claim @runs.size == @made and @choices.size == @made + 1 and @choices[0].is_empty()
   claim if @calls.is_empty() { @made == 0 and @stems.is_empty() }
+  claim @kept.size == @made + 1 and every at, number in @kept { number == at }
   // Each set-up was made by an ordinary call, from the state after the one that it extends.
+  claim @made <= @kept.size * @calls.size
   claim every before, run in @runs {
-    run.is_ordinary_call(@state_after(before / @calls.size), @calls[before % @calls.size])
+    spec shorter = @kept[before / @calls.size]
+    shorter <= before
+      and @choices[before + 1] == @choices[shorter] + [before % @calls.size]
+      and run.is_ordinary_call(@state_after(shorter), @calls[before % @calls.size])
       and not run.turned_away
   }
   // None is too long.
-  claim every number in 0..=@made { choices(number, @calls.size).size <= @max_length }
-  // The stems are all those that have room for a call, and haven't had every call added.
-  claim @first_stem() + @stems.size <= @made + 1
+  claim every chosen in @choices {
+    chosen.size <= @max_length and chosen.all(choice => 0 <= choice < @calls.size)
+  }
+  // The stems are all those that are kept, have room for a call, and haven't had every call added.
+  claim @first_stem() + @stems.size <= @kept.size
   claim every at in 0..@stems.size {
-    identical(@stems[at].state, @state_after(@first_stem() + at))
-      and @stems[at].length == choices(@first_stem() + at, @calls.size).size < @max_length
+    spec number = @kept[@first_stem() + at]
+    identical(@stems[at].state, @state_after(number))
+      and @stems[at].length == @choices[number].size < @max_length
   }
-  claim @calls.is_empty() or every number in @first_stem() + @stems.size..=@made {
-    choices(number, @calls.size).size == @max_length
+  claim @calls.is_empty() or every at in @first_stem() + @stems.size..@kept.size {
+    @choices[@kept[at]].size == @max_length
   }
 
-// The positions in the list of a set-up's calls.
-pub spec fn choices(number: Int, width: Int) -> [Int] {
-  claim every choice in result { 0 <= choice < width }
-
-  if number <= 0 or width <= 0 { return [] }
-  choices((number - 1) / width, width) + [(number - 1) % width]
+pub spec fn Setups.calls_in(self, number: Int) -> [C.Operation] {
+  if 0 <= number <= @made { @choices[number].map(choice => @calls[choice]) } else { [] }
 }
 
 pub spec fn Setups.state_after(self, number: Int) -> C {
@@ -96,35 +105,38 @@ pub fn Setups.make_next(edit self, limits: RunLimits) -> C
     @made == old @made + 1 and identical(result, @state_after(@made))
   }
 
-  choice = @made % @calls.size
+  claim (old @choices).is_prefix_of(@choices)
+  claim if succeeds { @kept == old @kept + [@made] }
+
+  (shorter, choice) = (@kept[@made / @calls.size], @made % @calls.size)
   run = make_call(@stems[0].state, @calls[choice], limits) catch FailsAlone(alone) {
-    before = @calls_of(@made / @calls.size)
+    before = @calls_of(shorter)
     if before.is_empty() { fail alone }
     fail after_setup(before, alone)
   }
 
   length = @stems[0].length + 1
-  proof longer_later(@made / @calls.size + @stems.size, @made + 1, @calls.size)
   if length < @max_length { @stems.push_back(Stem { state: run.end_state, length }) }
   if choice == @calls.size - 1 { _ = @stems.pop_front() }
   @made += 1
+  @kept.push(@made)
   @runs = proof_only(@runs + [run])
+  @choices = proof_only(@choices + [@choices[shorter] + [choice]])
   run.end_state
 }
 
 // Lists the calls of the set-up with this number.
 pub fn Setups.calls_of(self, number: Size) -> List<C.Operation> {
-  claim identical(result, choices(number, @calls.size).map(choice => @calls[choice]))
+  proved require number <= @made
+
+  claim identical(result, @calls_in(number))
 
   var backwards = List<C.Operation>(), rest = number
   while rest > 0 {
-    invariant identical(
-      choices(rest, @calls.size).map(choice => @calls[choice]) + backwards.reversed(),
-      choices(number, @calls.size).map(choice => @calls[choice]),
-    )
+    invariant rest <= @made and identical(@calls_in(rest) + backwards.reversed(), @calls_in(number))
 
     backwards.push(@calls[(rest - 1) % @calls.size])
-    rest = (rest - 1) / @calls.size
+    rest = @kept[(rest - 1) / @calls.size]
   }
 
   backwards.reversed()

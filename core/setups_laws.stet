@@ -3,28 +3,28 @@
 part of setups
 
 // No set-up is made twice.
-pub proof fn numbers_differ(first: Int, second: Int, width: Int) {
-  require 0 <= first < second and width > 0
+pub proof fn numbers_differ<C: Component>(setups: Setups<C>, first: Int, second: Int) {
+  require 0 <= first < second <= setups.made
 
-  claim choices(first, width) != choices(second, width)
+  claim setups.choices[first] != setups.choices[second]
 
   decreases second
 
-  if first > 0 and (first - 1) / width < (second - 1) / width {
-    numbers_differ((first - 1) / width, (second - 1) / width, width)
+  if first > 0 and setups.shorter(first) < setups.shorter(second) {
+    numbers_differ(setups, setups.shorter(first), setups.shorter(second))
   }
 }
 
 // Shorter set-ups come first.
-pub proof fn longer_later(first: Int, second: Int, width: Int) {
-  require 0 <= first <= second and width > 0
+pub proof fn longer_later<C: Component>(setups: Setups<C>, first: Int, second: Int) {
+  require 0 <= first <= second <= setups.made
 
-  claim choices(first, width).size <= choices(second, width).size
+  claim setups.choices[first].size <= setups.choices[second].size
 
   decreases second
 
   if first > 0 {
-    longer_later((first - 1) / width, (second - 1) / width, width)
+    longer_later(setups, setups.shorter(first), setups.shorter(second))
   }
 }
 
@@ -33,10 +33,7 @@ pub proof fn misses_no_setup<C: Component>(setups: Setups<C>, wanted: [Int]) {
   require setups.is_finished() and wanted.size <= setups.max_length
   require every choice in wanted { 0 <= choice < setups.calls.size }
 
-  spec width = setups.calls.size
-
-  claim 0 <= number_of(wanted, width) <= setups.made
-  claim choices(number_of(wanted, width), width) == wanted
+  claim setups.choices.has(wanted)
 
   decreases wanted.size
 
@@ -47,17 +44,16 @@ pub proof fn misses_no_setup<C: Component>(setups: Setups<C>, wanted: [Int]) {
 }
 
 // Those that are counted as left over are the ones that haven't been made, are short enough, and
-// are one call longer than one that has.
+// are one call longer than one that's kept.
 pub proof fn counts_left_over<C: Component>(setups: Setups<C>, left_over: Int, number: Int) {
   require left_over == setups.left_over() and number > setups.made and setups.calls.size > 0
 
-  spec width = setups.calls.size
-
   claim (number <= setups.made + left_over)
-    == ((number - 1) / width <= setups.made and choices(number, width).size <= setups.max_length)
+    == (setups.kept.get((number - 1) / setups.calls.size) is some(shorter)
+      and setups.choices[shorter].size < setups.max_length)
 }
 
-spec fn number_of(chosen: [Int], width: Int) -> Int {
-  last = chosen.last() else return 0
-  number_of(chosen[..chosen.size - 1], width) * width + last + 1
+// The number of the set-up that this one extends.
+spec fn Setups.shorter(self, number: Int) -> Int {
+  if 0 < number <= @made { @kept[(number - 1) / @calls.size] } else { 0 }
 }

@@ -22,15 +22,14 @@ pub fn survey<C: Component>(
 ) -> Survey<C> fails FailsAlone | FailsAfterSetup | Canceled {
   proved require has_no_repeats(outers) and has_no_repeats(attempts) and setups.made == 0
 
-  // The starting state and each set-up that was made have had a whole exploration.
+  // The starting state and each set-up that was kept have had a whole exploration.
   claim if succeeds {
-    result.totals.explorations.size == result.setups.made + 1
+    are_for_kept(result.totals, result.setups)
       and result.totals.explorations.all(one => one.is_whole(outers, attempts, bounds))
   }
 
   claim if succeeds {
     identical(result.setups.calls, old setups.calls)
-      and identical(result.totals.setup_calls, old setups.calls)
       and result.setups.max_length == old setups.max_length
   }
 
@@ -44,11 +43,10 @@ pub fn survey<C: Component>(
     result.spent() == bounds.budget
   }
 
-  var totals = Totals(explore(judge, outers, attempts, bounds), setups)
+  var totals = Totals(explore(judge, outers, attempts, bounds))
   while not setups.is_finished() and totals.tried() + setups.made < bounds.budget {
-    invariant totals.explorations.size == setups.made + 1
+    invariant are_for_kept(totals, setups)
     invariant totals.explorations.all(one => one.is_whole(outers, attempts, bounds))
-    invariant identical(totals.setup_calls, setups.calls)
     invariant tried_in(totals.rows) + setups.made <= bounds.budget
     invariant totals.left_over.over_budget == 0
       or tried_in(totals.rows) + setups.made == bounds.budget
@@ -96,6 +94,13 @@ pub fn Survey.report(self) -> Report<C> {
   }
 
   report
+}
+
+// Whether there's one exploration for each set-up that's kept, under that set-up's calls.
+spec fn are_for_kept<C: Component>(totals: Totals<C>, setups: Setups<C>) -> Bool {
+  totals.explorations.size == setups.kept.size and every at, number in setups.kept {
+    identical(totals.setup_calls[at], setups.calls_in(number))
+  }
 }
 
 pub spec fn is_table_of<C: Component>(

@@ -4,16 +4,17 @@ import ./component { Component }
 import ./explore { Exploration }
 import ./report { Failure, Pair, tried_in }
 import ./search { LeftOver }
-import ./setups { Setups, choices }
+import ./setups { Setups }
 
-// `explorations` has the starting state's, and then one for each set-up, by its number.
+// `explorations` has the starting state's, and then one for each set-up that's kept. `setup_calls`
+// has the calls that came before each.
 pub type Totals<C: Component> {
   pub readonly rows: List<List<Pair<C>>>,
   pub readonly left_over: LeftOver,
   pub readonly explorations: ProofOnly<List<Exploration<C>>>,
-  pub readonly setup_calls: ProofOnly<List<C.Operation>>,
+  pub readonly setup_calls: ProofOnly<List<List<C.Operation>>>,
 }
-  claim @explorations.size > 0
+  claim @explorations.size == @setup_calls.size > 0
   claim every one in @explorations { have_same_pairs(@rows, one.rows) }
   // The counts are totals, and a pair is cut short or has a failure if that's so from any state.
   claim @left_over.over_depth == @explorations.sum(one => one.search.left_over.over_depth)
@@ -42,18 +43,23 @@ pub type Totals<C: Component> {
         if one.rows[outer][attempt].failure is some(found) and every earlier in 0..number {
           @explorations[earlier].rows[outer][attempt].failure is none
         } {
-          pair.failure is some(kept) and is_with_setup(kept, found, @setup_calls, number)
+          pair.failure is some(kept)
+            and if number == 0 {
+              identical(kept, found)
+            } else {
+              is_with_setup(kept, found, @setup_calls[number])
+            }
         }
       }
     }
   }
 
-pub fn Totals.new(first: Exploration<C>, setups: Setups<C>) -> Totals<C> {
+pub fn Totals.new(first: Exploration<C>) -> Totals<C> {
   Totals {
     rows: first.rows,
     left_over: first.search.left_over,
     explorations: proof_only([first]),
-    setup_calls: proof_only(setups.calls),
+    setup_calls: proof_only([[]]),
   }
 }
 
@@ -66,14 +72,15 @@ pub fn Totals.tried(self) -> Int {
 // Adds what was found after the latest set-up.
 pub fn Totals.add(edit self, found: Exploration<C>, setups: Setups<C>) {
   proved require have_same_pairs(@rows, found.rows)
-  proved require setups.made == @explorations.size and identical(setups.calls, @setup_calls)
 
   claim identical(@explorations, old @explorations + [found])
+  claim identical(@setup_calls, old @setup_calls + [setups.calls_in(setups.made)])
   claim tried_in(@rows) == tried_in(old @rows) + tried_in(found.rows)
 
   add_rows(edit @rows, found.rows, setups)
   @left_over = @left_over.plus(found.search.left_over)
   @explorations = proof_only(@explorations + [found])
+  @setup_calls = proof_only(@setup_calls + [setups.calls_in(setups.made)])
 }
 
 fn add_rows<C: Component>(
@@ -81,7 +88,7 @@ fn add_rows<C: Component>(
   later: [List<Pair<C>>],
   setups: Setups<C>,
 ) {
-  proved require have_same_pairs(rows, later) and setups.made > 0
+  proved require have_same_pairs(rows, later)
 
   spec before = old rows
 
@@ -98,7 +105,7 @@ fn add_rows<C: Component>(
 }
 
 fn add_row<C: Component>(edit row: List<Pair<C>>, later: [Pair<C>], setups: Setups<C>) {
-  proved require row.size == later.size and setups.made > 0
+  proved require row.size == later.size
 
   spec before = old row
 
@@ -110,8 +117,6 @@ fn add_row<C: Component>(edit row: List<Pair<C>>, later: [Pair<C>], setups: Setu
 }
 
 fn add_pair<C: Component>(edit pair: Pair<C>, later: Pair<C>, setups: Setups<C>) {
-  proved require setups.made > 0
-
   claim is_sum_of(pair, old pair, later, setups)
 
   pair.tried += later.tried
@@ -143,7 +148,7 @@ spec fn is_sum_of<C: Component>(
     and sum.tried == earlier.tried + later.tried
     and sum.is_cut_short == (earlier.is_cut_short or later.is_cut_short)
     and if earlier.failure is none and later.failure is some(found) {
-      sum.failure is some(kept) and is_with_setup(kept, found, setups.calls, setups.made)
+      sum.failure is some(kept) and is_with_setup(kept, found, setups.calls_in(setups.made))
     } else {
       identical(sum.failure, earlier.failure)
     }
@@ -158,14 +163,11 @@ pub spec fn have_same_pairs<C: Component>(rows: [List<Pair<C>>], others: [List<P
   }
 }
 
-// Whether `kept` is `found`, with the calls of the set-up that has this number.
+// Whether `kept` is `found`, with this set-up.
 pub spec fn is_with_setup<C: Component>(
   kept: Failure<C>,
   found: Failure<C>,
-  calls: [C.Operation],
-  number: Int,
+  setup: [C.Operation],
 ) -> Bool {
-  if number == 0 { return identical(kept, found) }
-  identical(kept, Failure { ..found, setup: kept.setup })
-    and identical(kept.setup, choices(number, calls.size).map(choice => calls[choice]))
+  identical(kept, Failure { ..found, setup: kept.setup }) and identical(kept.setup, setup)
 }
