@@ -4,6 +4,8 @@
 // are kept. If the list has `width` calls, set-up `kept[n]` followed by call c is number
 // `n * width + c + 1`. So a set-up's number says which one it extends and by which call, and it
 // takes just that call to make.
+//
+// All are kept, unless there's a `key_of`. Then only the first to reach each key is.
 
 part setups_laws
 
@@ -27,13 +29,16 @@ FailsAfterSetup is Shown {
 // has.
 type Stem<C: Component> { state: C, length: Size }
 
-pub type Setups<C: Component> {
+// K's default is for when there's no `key_of`.
+pub type Setups<C: Component, K: Key + Owned = Bool> {
   pub readonly calls: List<C.Operation>,
   pub readonly max_length: Size,
+  pub readonly key_of: (fn(C) -> K)?,
   // How many have been made, which is also the number of the latest.
   pub readonly made: Size = 0,
   // The numbers of those that are checked and extended.
   pub readonly kept: List<Size> = [0],
+  seen: Set<K>,
   stems: Deque<Stem<C>>,
   pub readonly start: ProofOnly<C>,
   // The last call of each set-up that was made.
@@ -43,7 +48,18 @@ pub type Setups<C: Component> {
 }
   claim @runs.size == @made and @choices.size == @made + 1 and @choices[0].is_empty()
   claim if @calls.is_empty() { @made == 0 and @stems.is_empty() }
-  claim @kept.size == @made + 1 and every at, number in @kept { number == at }
+  claim 0 < @kept.size <= @made + 1 and @kept[0] == 0 and @kept.all(number => number <= @made)
+  claim every j in 0..@kept.size {
+    every i in 0..j { @kept[i] < @kept[j] }
+  }
+  // A set-up is kept just if it reached something new.
+  claim every number in 0..=@made { @kept.has(number) == @is_new(number) }
+  claim @key_of is not none or @kept.size == @made + 1
+  claim if @key_of is some(key_of) {
+    every key: K {
+      @seen.has(key) == any number in 0..=@made { key_of(@state_after(number)) == key }
+    }
+  }
   // Each set-up was made by an ordinary call, from the state after the one that it extends.
   claim @made <= @kept.size * @calls.size
   claim every before, run in @runs {
@@ -76,37 +92,54 @@ pub spec fn Setups.state_after(self, number: Int) -> C {
   if 0 < number <= @runs.size { @runs[number - 1].end_state } else { @start }
 }
 
+pub spec fn Setups.is_new(self, number: Int) -> Bool {
+  key_of = @key_of else return true
+  every earlier in 0..number {
+    key_of(@state_after(earlier)) != key_of(@state_after(number))
+  }
+}
+
 spec fn Setups.first_stem(self) -> Int {
   if @calls.is_empty() { 0 } else { @made / @calls.size }
 }
 
-pub fn Setups.new(start: C, take calls: List<C.Operation>, max_length: Size) -> Setups<C> {
+pub fn Setups.new(
+  start: C,
+  take calls: List<C.Operation>,
+  max_length: Size,
+  take key_of: (fn(C) -> K)? = none,
+) -> Setups<C, K> {
+  var seen = Set<K>()
+  if key_of is some(key) { seen.put(key(start)) }
   var stems = Deque<Stem<C>>()
   if max_length > 0 and not calls.is_empty() { stems.push_back(Stem { state: start, length: 0 }) }
-  Setups { calls, max_length, stems, start: proof_only(start) }
+  Setups { calls, max_length, key_of, seen, stems, start: proof_only(start) }
 }
 
 pub fn Setups.is_finished(self) -> Bool { @stems.is_empty() }
 
-// Counts the set-ups that haven't been made, and are one call longer than one that has.
+// Counts the set-ups that were made and reached nothing new.
+pub fn Setups.skipped(self) -> Size { @made + 1 - @kept.size }
+
+// Counts the set-ups that haven't been made, and are one call longer than one that's kept.
 pub fn Setups.left_over(self) -> Size {
   claim (result == 0) == @is_finished()
 
   if @is_finished() { 0 } else { @stems.size * @calls.size - @made % @calls.size }
 }
 
-// Makes the next set-up, and returns the state after it.
-pub fn Setups.make_next(edit self, limits: RunLimits) -> C
+// Makes the next set-up, and returns the state after it, or none if it reached nothing new.
+pub fn Setups.make_next(edit self, limits: RunLimits) -> C?
     fails FailsAlone | FailsAfterSetup | Canceled {
   proved require not @is_finished()
 
   claim identical(@calls, old @calls) and @max_length == old @max_length
-  claim if succeeds {
-    @made == old @made + 1 and identical(result, @state_after(@made))
+  claim identical(@key_of, old @key_of) and (old @choices).is_prefix_of(@choices)
+  claim if succeeds { @made == old @made + 1 }
+  claim if succeeds and result is none { @kept == old @kept }
+  claim if succeeds and result is some(state) {
+    @kept == old @kept + [@made] and identical(state, @state_after(@made))
   }
-
-  claim (old @choices).is_prefix_of(@choices)
-  claim if succeeds { @kept == old @kept + [@made] }
 
   (shorter, choice) = (@kept[@made / @calls.size], @made % @calls.size)
   run = make_call(@stems[0].state, @calls[choice], limits) catch FailsAlone(alone) {
@@ -115,13 +148,15 @@ pub fn Setups.make_next(edit self, limits: RunLimits) -> C
     fail after_setup(before, alone)
   }
 
+  is_new = if @key_of is some(key_of) { @seen.put(key_of(run.end_state)) } else { true }
   length = @stems[0].length + 1
-  if length < @max_length { @stems.push_back(Stem { state: run.end_state, length }) }
+  if is_new and length < @max_length { @stems.push_back(Stem { state: run.end_state, length }) }
   if choice == @calls.size - 1 { _ = @stems.pop_front() }
   @made += 1
-  @kept.push(@made)
   @runs = proof_only(@runs + [run])
   @choices = proof_only(@choices + [@choices[shorter] + [choice]])
+  if not is_new { return none }
+  @kept.push(@made)
   run.end_state
 }
 

@@ -32,7 +32,7 @@ const limits = RunLimits { yields_per_call: 2, time: 1s }
 fn make_all(calls: [Op], max_length: Size) -> List<Text> {
   var setups = Setups<Diary>.new(Diary {}, calls, max_length), made = List<Text>()
   while not setups.is_finished() {
-    entries = setups.make_next(limits).entries
+    entries = setups.make_next(limits)?.entries else panic("a set-up was skipped")
     expect setups.calls_of(setups.made) == entries
     made.push(entries.map(entry => "{entry}").join(""))
   }
@@ -62,6 +62,36 @@ test "those left over are one call longer than one that was made, and within the
   }
 
   expect counts == [3, 5, 7, 9, 8, 7, 6, 5, 4, 3, 2, 1, 0]
+}
+
+fn letters_used(diary: Diary) -> (Bool, Bool) { (diary.entries.has(:a), diary.entries.has(:b)) }
+
+// Makes every set-up, and returns the calls of each, in brackets if it reached nothing new, with
+// how many were then left over.
+fn make_skipping(calls: [Op], max_length: Size) -> Text {
+  var setups = Setups<Diary, (Bool, Bool)>.new(Diary {}, calls, max_length, letters_used)
+  var made = List<Text>()
+  while not setups.is_finished() {
+    reached = setups.make_next(limits)
+    entries = setups.calls_of(setups.made)
+    if reached is some(diary) { expect diary.entries == entries }
+    name = entries.map(entry => "{entry}").join("")
+    made.push(
+      if reached is none { "[{name}]{setups.left_over()}" } else { "{name}{setups.left_over()}" }
+    )
+  }
+
+  expect setups.skipped() == made.count(one => one.starts_with("["))
+  made.join(" ")
+}
+
+test "a set-up that reaches nothing new is made, but isn't extended, and leaves none over" {
+  expect make_skipping([:a, :b], 50) == "a3 b4 [aa]3 ab4 [ba]3 [bb]2 [aba]1 [abb]0"
+}
+
+test "the starting state isn't new, and nor is one that a set-up of the greatest length left" {
+  expect make_skipping([:c], 50) == "[c]0"
+  expect make_skipping([:c, :b, :a], 2) == "[c]2 b4 a6 [bc]5 [bb]4 ba3 [ac]2 [ab]1 [aa]0"
 }
 
 test "a first call that's stopped, refused or deferred fails as an outer operation would" {

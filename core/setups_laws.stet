@@ -3,7 +3,11 @@
 part of setups
 
 // No set-up is made twice.
-pub proof fn numbers_differ<C: Component>(setups: Setups<C>, first: Int, second: Int) {
+pub proof fn numbers_differ<C: Component, K: Key + Owned>(
+  setups: Setups<C, K>,
+  first: Int,
+  second: Int,
+) {
   require 0 <= first < second <= setups.made
 
   claim setups.choices[first] != setups.choices[second]
@@ -16,7 +20,11 @@ pub proof fn numbers_differ<C: Component>(setups: Setups<C>, first: Int, second:
 }
 
 // Shorter set-ups come first.
-pub proof fn longer_later<C: Component>(setups: Setups<C>, first: Int, second: Int) {
+pub proof fn longer_later<C: Component, K: Key + Owned>(
+  setups: Setups<C, K>,
+  first: Int,
+  second: Int,
+) {
   require 0 <= first <= second <= setups.made
 
   claim setups.choices[first].size <= setups.choices[second].size
@@ -28,12 +36,15 @@ pub proof fn longer_later<C: Component>(setups: Setups<C>, first: Int, second: I
   }
 }
 
-// If none is left over, every sequence of the listed calls that's short enough has been made.
-pub proof fn misses_no_setup<C: Component>(setups: Setups<C>, wanted: [Int]) {
+// If none is left over, every sequence of the listed calls that's short enough has been made, or
+// begins with a set-up that reached nothing new.
+pub proof fn misses_no_setup<C: Component, K: Key + Owned>(setups: Setups<C, K>, wanted: [Int]) {
   require setups.is_finished() and wanted.size <= setups.max_length
   require every choice in wanted { 0 <= choice < setups.calls.size }
 
-  claim setups.choices.has(wanted)
+  claim any number, chosen in setups.choices {
+    chosen == wanted or (chosen.is_prefix_of(wanted) and not setups.is_new(number))
+  }
 
   decreases wanted.size
 
@@ -45,7 +56,11 @@ pub proof fn misses_no_setup<C: Component>(setups: Setups<C>, wanted: [Int]) {
 
 // Those that are counted as left over are the ones that haven't been made, are short enough, and
 // are one call longer than one that's kept.
-pub proof fn counts_left_over<C: Component>(setups: Setups<C>, left_over: Int, number: Int) {
+pub proof fn counts_left_over<C: Component, K: Key + Owned>(
+  setups: Setups<C, K>,
+  left_over: Int,
+  number: Int,
+) {
   require left_over == setups.left_over() and number > setups.made and setups.calls.size > 0
 
   claim (number <= setups.made + left_over)

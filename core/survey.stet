@@ -1,4 +1,5 @@
-// Explores from the starting state, and then from the state after each set-up, on one budget.
+// Explores from the starting state, and then from the state after each set-up that's kept, on one
+// budget.
 
 part survey_laws
 
@@ -11,15 +12,15 @@ import ./search { Bounds }
 import ./setups { FailsAfterSetup, Setups, after_setup }
 import ./totals { Totals }
 
-pub data Survey<C: Component> { setups: Setups<C>, totals: Totals<C> }
+pub data Survey<C: Component, K: Key + Owned> { setups: Setups<C, K>, totals: Totals<C> }
 
-pub fn survey<C: Component>(
+pub fn survey<C: Component, K: Key + Owned>(
   judge: Judge<C>,
   outers: List<C.Operation>,
   attempts: List<C.Operation>,
   bounds: Bounds,
-  take setups: Setups<C>,
-) -> Survey<C> fails FailsAlone | FailsAfterSetup | Canceled {
+  take setups: Setups<C, K>,
+) -> Survey<C, K> fails FailsAlone | FailsAfterSetup | Canceled {
   proved require has_no_repeats(outers) and has_no_repeats(attempts) and setups.made == 0
 
   // The starting state and each set-up that was kept have had a whole exploration.
@@ -30,6 +31,7 @@ pub fn survey<C: Component>(
 
   claim if succeeds {
     identical(result.setups.calls, old setups.calls)
+      and identical(result.setups.key_of, old setups.key_of)
       and result.setups.max_length == old setups.max_length
   }
 
@@ -51,7 +53,7 @@ pub fn survey<C: Component>(
     invariant totals.left_over.over_budget == 0
       or tried_in(totals.rows) + setups.made == bounds.budget
 
-    start = setups.make_next(judge.limits)
+    start = setups.make_next(judge.limits) else continue
     from_there = Judge { ..judge, start, follow_ups: copy judge.follow_ups }
     rest = Bounds { ..bounds, budget: bounds.budget - totals.tried() - setups.made }
     found = explore(from_there, copy outers, copy attempts, rest) catch FailsAlone(alone) {
@@ -97,7 +99,10 @@ pub fn Survey.report(self) -> Report<C> {
 }
 
 // Whether there's one exploration for each set-up that's kept, under that set-up's calls.
-spec fn are_for_kept<C: Component>(totals: Totals<C>, setups: Setups<C>) -> Bool {
+spec fn are_for_kept<C: Component, K: Key + Owned>(
+  totals: Totals<C>,
+  setups: Setups<C, K>,
+) -> Bool {
   totals.explorations.size == setups.kept.size and every at, number in setups.kept {
     identical(totals.setup_calls[at], setups.calls_in(number))
   }

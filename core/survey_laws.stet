@@ -2,8 +2,8 @@
 
 part of survey
 
-pub proof fn verdicts_add_up<C: Component>(
-  done: Survey<C>,
+pub proof fn verdicts_add_up<C: Component, K: Key + Owned>(
+  done: Survey<C, K>,
   report: Report<C>,
   outer: Int,
   attempt: Int,
@@ -35,7 +35,10 @@ pub proof fn verdicts_add_up<C: Component>(
 
 // If a report is called safe, every run from every state passed, and the budget turned nothing
 // away.
-pub proof fn a_safe_survey_hides_nothing<C: Component>(done: Survey<C>, report: Report<C>) {
+pub proof fn a_safe_survey_hides_nothing<C: Component, K: Key + Owned>(
+  done: Survey<C, K>,
+  report: Report<C>,
+) {
   require identical(report, done.report()) and report.is_safe()
 
   claim every one in done.totals.explorations {

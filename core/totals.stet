@@ -70,7 +70,11 @@ pub fn Totals.tried(self) -> Int {
 }
 
 // Adds what was found after the latest set-up.
-pub fn Totals.add(edit self, found: Exploration<C>, setups: Setups<C>) {
+pub fn Totals.add<C: Component, K: Key + Owned>(
+  edit self,
+  found: Exploration<C>,
+  setups: Setups<C, K>,
+) {
   proved require have_same_pairs(@rows, found.rows)
 
   claim identical(@explorations, old @explorations + [found])
@@ -83,10 +87,10 @@ pub fn Totals.add(edit self, found: Exploration<C>, setups: Setups<C>) {
   @setup_calls = proof_only(@setup_calls + [setups.calls_in(setups.made)])
 }
 
-fn add_rows<C: Component>(
+fn add_rows<C: Component, K: Key + Owned>(
   edit rows: List<List<Pair<C>>>,
   later: [List<Pair<C>>],
-  setups: Setups<C>,
+  setups: Setups<C, K>,
 ) {
   proved require have_same_pairs(rows, later)
 
@@ -104,7 +108,11 @@ fn add_rows<C: Component>(
   for outer, edit row in rows { add_row(edit row, later[outer], setups) }
 }
 
-fn add_row<C: Component>(edit row: List<Pair<C>>, later: [Pair<C>], setups: Setups<C>) {
+fn add_row<C: Component, K: Key + Owned>(
+  edit row: List<Pair<C>>,
+  later: [Pair<C>],
+  setups: Setups<C, K>,
+) {
   proved require row.size == later.size
 
   spec before = old row
@@ -116,7 +124,11 @@ fn add_row<C: Component>(edit row: List<Pair<C>>, later: [Pair<C>], setups: Setu
   for attempt, edit pair in row { add_pair(edit pair, later[attempt], setups) }
 }
 
-fn add_pair<C: Component>(edit pair: Pair<C>, later: Pair<C>, setups: Setups<C>) {
+fn add_pair<C: Component, K: Key + Owned>(
+  edit pair: Pair<C>,
+  later: Pair<C>,
+  setups: Setups<C, K>,
+) {
   claim is_sum_of(pair, old pair, later, setups)
 
   pair.tried += later.tried
@@ -126,22 +138,22 @@ fn add_pair<C: Component>(edit pair: Pair<C>, later: Pair<C>, setups: Setups<C>)
   }
 }
 
-spec fn is_row_sum_of<C: Component>(
+spec fn is_row_sum_of<C: Component, K: Key + Owned>(
   sum: [Pair<C>],
   earlier: [Pair<C>],
   later: [Pair<C>],
-  setups: Setups<C>,
+  setups: Setups<C, K>,
 ) -> Bool {
   sum.size == earlier.size == later.size
     and every attempt, pair in sum { is_sum_of(pair, earlier[attempt], later[attempt], setups) }
 }
 
 // A pair keeps the first failure that it gets.
-spec fn is_sum_of<C: Component>(
+spec fn is_sum_of<C: Component, K: Key + Owned>(
   sum: Pair<C>,
   earlier: Pair<C>,
   later: Pair<C>,
-  setups: Setups<C>,
+  setups: Setups<C, K>,
 ) -> Bool {
   identical(sum.outer, earlier.outer)
     and identical(sum.attempt, earlier.attempt)
