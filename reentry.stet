@@ -10,7 +10,7 @@ import ./core/judge { Judge }
 import ./core/orderings
 import ./core/play
 import ./core/policy as policies
-import ./core/report
+import ./core/report { tried_in }
 import ./core/search { Bounds }
 import ./core/setups { Setups }
 import ./core/survey { survey }
@@ -66,39 +66,67 @@ pub fn check<C: Component>(
   options: Options = Options {},
   setup_calls: [C.Operation]? = none,
 ) -> Report<C> fails FailsAlone | FailsAfterSetup | Canceled uses tasks {
-  // Every listed operation has a pair with every listed attempt.
+  claim if succeeds { has_listed_pairs(result, operations, attempts) }
+  claim if succeeds { keeps_budget(result, options) }
+  claim if succeeds { result.skipped_setups is none }
+
+  check_keyed<C, Bool>(start, operations, attempts, policy, none, options, setup_calls)
+}
+
+// The same as `check`, but it skips each set-up that leaves the component as it started, or as an
+// earlier set-up left it. That one is still made, but isn't checked or extended. Every field is
+// compared, whether or not it's observed.
+pub fn check_skipping<C: Component + Key>(
+  start: C,
+  operations: [C.Operation],
+  attempts: [C.Operation],
+  take policy: Policy<C>,
+  options: Options = Options {},
+  setup_calls: [C.Operation]? = none,
+) -> Report<C> fails FailsAlone | FailsAfterSetup | Canceled uses tasks {
+  claim if succeeds { has_listed_pairs(result, operations, attempts) }
+  claim if succeeds { keeps_budget(result, options) }
+  claim if succeeds { counts_skipped(result, options) }
+
+  check_skipping_by(start, operations, attempts, policy, whole_state<C>, options, setup_calls)
+}
+
+// The same as `check_skipping`, for a component that isn't a Key, as when it holds a Map, a Set, a
+// Deque or a float. Two states count as the same if `key_of` gives them equal keys, so a key has to
+// hold all that can affect a later call, and not just what's observed.
+pub fn check_skipping_by<C: Component, K: Key + Owned>(
+  start: C,
+  operations: [C.Operation],
+  attempts: [C.Operation],
+  take policy: Policy<C>,
+  take key_of: fn(C) -> K,
+  options: Options = Options {},
+  setup_calls: [C.Operation]? = none,
+) -> Report<C> fails FailsAlone | FailsAfterSetup | Canceled uses tasks {
+  claim if succeeds { has_listed_pairs(result, operations, attempts) }
+  claim if succeeds { keeps_budget(result, options) }
+  claim if succeeds { counts_skipped(result, options) }
+
+  check_keyed<C, K>(start, operations, attempts, policy, key_of, options, setup_calls)
+}
+
+fn whole_state<C: Component>(state: C) -> C { state }
+
+// Skips no set-up unless there's a `key_of`.
+fn check_keyed<C: Component, K: Key + Owned>(
+  start: C,
+  operations: [C.Operation],
+  attempts: [C.Operation],
+  take policy: Policy<C>,
+  take key_of: (fn(C) -> K)?,
+  options: Options,
+  setup_calls: [C.Operation]?,
+) -> Report<C> fails FailsAlone | FailsAfterSetup | Canceled {
+  claim if succeeds { has_listed_pairs(result, operations, attempts) }
+  claim if succeeds { keeps_budget(result, options) }
   claim if succeeds {
-    every outer in operations {
-      every attempt in attempts {
-        result.rows.any(
-          row => row.any(pair => is_same(pair.outer, outer) and is_same(pair.attempt, attempt))
-        )
-      }
-    }
+    if key_of is none { result.skipped_setups is none } else { counts_skipped(result, options) }
   }
-
-  // There are no other pairs.
-  claim if succeeds {
-    result.rows.all(
-      row => row.all(
-        pair => is_listed(pair.outer, operations) and is_listed(pair.attempt, attempts)
-      )
-    )
-  }
-
-  // The budget is kept, and is all spent before anything is left over for it.
-  claim if succeeds { result.tried() + setups_made(result) <= options.budget }
-  claim if succeeds and result.left_over.over_budget > 0 {
-    result.tried() + setups_made(result) == options.budget and not result.is_safe()
-  }
-
-  // A set-up is only left over for the budget, and then every pair that isn't unsafe is undecided.
-  claim if succeeds and result.setups is some(counts) and counts.left_over > 0 {
-    result.tried() + counts.made == options.budget
-      and result.rows.all(row => row.all(pair => pair.verdict() is :unsafe | :undecided))
-  }
-
-  claim if succeeds { (result.setups is none) == (options.setup == 0) }
 
   listed = distinct(operations + attempts)
   survey(
@@ -112,7 +140,7 @@ pub fn check<C: Component>(
     distinct(operations),
     distinct(attempts),
     options.bounds(),
-    Setups<C>.new(start, distinct(setup_calls else listed), options.setup),
+    Setups<C, K>.new(start, distinct(setup_calls else listed), options.setup, key_of),
   ).report()
 }
 
@@ -136,7 +164,45 @@ fn distinct<T: Copy + Owned + Equal>(items: [T]) -> List<T> {
   kept
 }
 
-spec fn setups_made<C: Component>(found: Report<C>) -> Int { found.setups?.made else 0 }
+// Every listed operation has a pair with every listed attempt, and there are no other pairs.
+spec fn has_listed_pairs<C: Component>(
+  found: Report<C>,
+  operations: [C.Operation],
+  attempts: [C.Operation],
+) -> Bool {
+  has_all = every outer in operations {
+    every attempt in attempts {
+      found.rows.any(
+        row => row.any(pair => is_same(pair.outer, outer) and is_same(pair.attempt, attempt))
+      )
+    }
+  }
+
+  has_all
+    and found.rows.all(
+      row => row.all(
+        pair => is_listed(pair.outer, operations) and is_listed(pair.attempt, attempts)
+      )
+    )
+}
+
+// The budget is kept, and is all spent before anything is left over for it. If a set-up is, every
+// pair that isn't unsafe is undecided.
+spec fn keeps_budget<C: Component>(found: Report<C>, options: Options) -> Bool {
+  spent = tried_in(found.rows) + (found.setups?.made else 0)
+  spent <= options.budget
+    and (found.setups is none) == (options.setup == 0)
+    and (found.left_over.over_budget == 0 or (spent == options.budget and not found.is_safe()))
+    and if found.setups is some(counts) and counts.left_over > 0 {
+      spent == options.budget
+        and found.rows.all(row => row.all(pair => pair.verdict() is :unsafe | :undecided))
+    }
+}
+
+spec fn counts_skipped<C: Component>(found: Report<C>, options: Options) -> Bool {
+  (found.skipped_setups is none) == (options.setup == 0)
+    and (found.skipped_setups else 0) <= (found.setups?.made else 0)
+}
 
 // An operation that holds a NaN isn't equal to itself.
 spec fn is_same<T: Equal>(a: T, b: T) -> Bool { a == b or identical(a, b) }

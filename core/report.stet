@@ -49,15 +49,17 @@ pub fn Pair.verdict(self) -> Verdict {
 }
 
 // A set-up is left over if it wasn't made, is within the option `setup`, and is one call longer
-// than one that was made or than the empty one.
+// than the empty one, or than one that was made and not skipped.
 pub data SetupCounts { made: Size, left_over: Size }
 
 // There's a row for each outer operation, with a pair for each attempt. `setups` is none if the
-// option `setup` was 0.
+// option `setup` was 0. `skipped_setups` counts those that were made and reached nothing new. It's
+// none then too, or if the check didn't ask to skip.
 pub data Report<C: Component> {
   rows: List<List<Pair<C>>>,
   left_over: LeftOver,
   setups: SetupCounts? = none,
+  skipped_setups: Size? = none,
 }
 
 // Returns none unless `outer` was listed as an operation, and `attempt` as an attempt.

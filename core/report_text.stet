@@ -29,7 +29,8 @@ fn Report.table_text(self) -> Text {
 
 fn Report.counts_text(self) -> Text {
   setups = @setups else return @injections_text()
-  "{@injections_text()}\nMade {setups.made.with_noun("set-up", "set-ups")}. "
+  skipped = @skipped_setups.map(count => ", of which {count.with_commas()} reached nothing new")
+  "{@injections_text()}\nMade {setups.made.with_noun("set-up", "set-ups")}{skipped else ""}. "
     + "Left over: {setups.left_over} past the budget."
 }
 

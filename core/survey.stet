@@ -83,6 +83,10 @@ pub fn Survey.report(self) -> Report<C> {
 
   claim (result.setups is none) == (@setups.max_length == 0)
   claim if result.setups is none { @setups.made == 0 }
+  claim (result.skipped_setups is none) == (@setups.max_length == 0 or @setups.key_of is none)
+  claim if result.skipped_setups is some(skipped) {
+    skipped + @setups.kept.size == @setups.made + 1
+  }
 
   var report = Report { rows: @totals.rows, left_over: @totals.left_over }
 
@@ -93,6 +97,7 @@ pub fn Survey.report(self) -> Report<C> {
 
   if @setups.max_length > 0 {
     report.setups = SetupCounts { made: @setups.made, left_over: @setups.left_over() }
+    if @setups.key_of is not none { report.skipped_setups = @setups.skipped() }
   }
 
   report

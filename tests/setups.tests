@@ -133,6 +133,60 @@ test "a failure from the starting state prints no set-up, and setup: 0 prints no
     == plain.replace("of calls.\n", "of calls.\nMade 0 set-ups. Left over: 2 past the budget.\n")
 }
 
+fn skip_put(options: Options, cache: Cache = Cache {}) -> Report<Cache> {
+  reentry.check_skipping(cache, [:put(3)], [:size], allow_all<CacheOp>, options, [:put(1), :put(2)])
+}
+
+test "skipping finds the same fault, and counts the set-ups that reached nothing new" {
+  report = skip_put(Options { setup: 2 })
+  expect summary(report) == (:unsafe, (6, 0), 4, LeftOver { over_calls: 2 })
+  expect report.skipped_setups == 2 and failure(report).setup == [:put(1), :put(2)]
+
+  plain = check_put(Options { setup: 2 })
+  expect plain.skipped_setups is none
+  expect "{report}".contains(
+    "\nMade 6 set-ups, of which 2 reached nothing new. Left over: 0 past the budget.\n"
+  )
+  expect "{report}".replace(", of which 2 reached nothing new", "") == "{plain}"
+}
+
+test "with setup: 0, asking to skip changes nothing" {
+  report = skip_put(Options {})
+  expect report == check_put(Options {}) and report.pairs()[0].verdict() == :unreachable
+  expect report.skipped_setups is none and not "{report}".contains("set-up")
+}
+
+test "once every state has been reached, raising setup costs nothing more" {
+  mended = Cache { is_mended: true }
+  report = skip_put(Options { setup: 50 }, mended)
+  expect summary(report) == (:safe, (10, 0), 4, LeftOver { over_calls: 2 })
+  expect report.skipped_setups == 6 and report == skip_put(Options { setup: 3 }, mended)
+  expect check_put(Options { setup: 50 }, mended).pairs()[0].verdict() == :undecided
+}
+
+test "a set-up that reaches nothing new costs 1, and those that begin with it aren't left over" {
+  mended = Cache { is_mended: true }
+  expect skip_put(Options { setup: 50, budget: 14 }, mended)
+    == skip_put(Options { setup: 50 }, mended)
+
+  short = skip_put(Options { setup: 50, budget: 13 }, mended)
+  expect summary(short) == (:undecided, (9, 1), 4, LeftOver { over_calls: 2 })
+  expect short.skipped_setups == 5
+
+  tiny = skip_put(Options { setup: 50, budget: 3 }, mended)
+  expect summary(tiny) == (:undecided, (3, 3), 0, LeftOver {}) and tiny.skipped_setups == 1
+}
+
+test "a set-up that leaves the starting state reaches nothing new" {
+  options = Options { setup: 50 }
+  report =
+    reentry.check_skipping(Cache {}, [:put(3)], [:size], allow_all<CacheOp>, options, [:size])
+  expect summary(report) == (:unreachable, (1, 0), 0, LeftOver {})
+  expect "{report}".ends_with(
+    "\nMade 1 set-up, of which 1 reached nothing new. Left over: 0 past the budget."
+  )
+}
+
 type CounterOp = notify | add(Int)
 
 // It defers an `add` during `notify`, and loses it unless the total is 0.
@@ -210,6 +264,17 @@ test "a call that fails by itself after others fails the check, in a set-up or a
   // comparison.
   sim.allow_panics(if outer == :pop { 5 } else { 1 })
   expect check_stack(outer, setup) fails FailsAfterSetup(error)
+    and "{error}" == "pop fails with no nested call after pop: it panicked"
+}
+
+test "after a skipped set-up, the error still has the calls that came before" {
+  (outer, setup) = each((StackOp.work, 2), (:pop, 1))
+  sim.allow_panics(if outer == :pop { 5 } else { 1 })
+  (allow, options) = (allow_all<StackOp>, Options { setup })
+  expect reentry.check_skipping(Stack {}, [outer], [:size], allow, options, [
+    :size,
+    :pop,
+  ]) fails FailsAfterSetup(error)
     and "{error}" == "pop fails with no nested call after pop: it panicked"
 }
 
