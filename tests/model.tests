@@ -464,6 +464,35 @@ fn Machine.check(self, options: Options, listed: SetupCalls? = none) -> reentry.
   reentry.check(self, ops, ops, treatment(_, _, _, @design), options, listed)
 }
 
+// Between calls, only the value affects what a machine does next. Its clock and log never repeat.
+fn value_of(machine: Machine) -> Int { machine.value }
+
+fn Machine.check_skipping(self, options: Options, listed: SetupCalls?) -> reentry.Report<Machine> {
+  reentry.check_skipping_by(self, ops, ops, treatment(_, _, _, @design), value_of, options, listed)
+}
+
+// Lists the set-ups that a check should make, with whether each is checked.
+fn Machine.due_setups(
+  self,
+  listed: SetupCalls?,
+  max_length: SetupLength,
+  skips: Bool,
+) -> List<(List<Op>, Bool)> {
+  var due = List<(List<Op>, Bool)>()
+  for calls in all_setups(listed, max_length) {
+    if due.any(
+      ((earlier, is_checked)) => not is_checked and calls.first_items(earlier.size) == earlier
+    ) {
+      continue
+    }
+
+    is_new = due.all(((earlier, _)) => @after(earlier).value != @after(calls).value)
+    due.push((calls, is_new or not skips))
+  }
+
+  due
+}
+
 test "with set-ups, the counts are the model's totals, and a failure is from its first state" (
   design: Design,
   setup: SetupLength,
@@ -491,33 +520,50 @@ test "with set-ups, the counts are the model's totals, and a failure is from its
   }
 }
 
-test "a check with set-ups is the checks begun by hand from each, for as long as its budget lasts" (
-  design: Design,
-  flaw: Flaw?,
+fn expect_as_by_hand(
+  machine: Machine,
   setup: SetupLength,
   listed: SetupCalls?,
   small_budget: u8?,
+  skips: Bool,
 ) {
-  (machine, all) = (Machine { design, flaw }, all_setups(listed, setup))
+  all = machine.due_setups(listed, setup, skips)
   budget = small_budget.map(small => Int(small)) else 1_000_000
-  var by_hand = List<reentry.Report<Machine>>(), unspent = budget
-  for calls in all {
+  var by_hand = List<reentry.Report<Machine>>(), checked = List<List<Op>>()
+  var made = 0, unspent = budget
+  for (calls, is_checked) in all {
     if not calls.is_empty() {
       if unspent == 0 { break }
       unspent -= 1
+      made += 1
     }
 
+    if not is_checked { continue }
     one = machine.after(calls).check(Options { budget: unspent })
     unspent -= one.tried()
     by_hand.push(one)
+    checked.push(calls)
   }
 
-  (made, unmade) = (all[..by_hand.size], all[by_hand.size..])
-  left_over = unmade.count(calls => made.any(shorter => shorter == calls[..calls.size - 1]))
+  left_over = all[made + 1..].count(
+    ((calls, _)) => checked.any(shorter => shorter == calls[..calls.size - 1])
+  )
 
-  report = machine.check(Options { setup, budget }, listed)
-  expect report.setups
-    == if setup == 0 { none } else { reentry.SetupCounts { made: made.size - 1, left_over } }
+  options = Options { setup, budget }
+  report = if skips {
+    machine.check_skipping(options, listed)
+  } else {
+    machine.check(options, listed)
+  }
+
+  expect report.setups == if setup == 0 { none } else { reentry.SetupCounts { made, left_over } }
+  expect report.skipped_setups
+    == if skips and setup > 0 {
+      all[..made + 1].count(((_, is_checked)) => not is_checked)
+    } else {
+      none
+    }
+
   expect report.left_over == LeftOver {
     over_depth: by_hand.sum(one => one.left_over.over_depth),
     over_calls: by_hand.sum(one => one.left_over.over_calls),
@@ -530,12 +576,52 @@ test "a check with set-ups is the checks begun by hand from each, for as long as
     expect pair.tried == pairs.sum(one => one.tried)
     if verdicts.find(:unsafe) is some(first) {
       expect pair.failure
-        == pairs[first].failure.map(found => reentry.Failure { ..found, setup: all[first] })
+        == pairs[first].failure.map(found => reentry.Failure { ..found, setup: checked[first] })
     } else if left_over > 0 or verdicts.has(:undecided) {
       expect pair.verdict() == :undecided
     } else {
       expect pair.verdict() == if verdicts.has(:safe) { Verdict.safe } else { :unreachable }
     }
+  }
+}
+
+test "a check with set-ups is the checks begun by hand from each, for as long as its budget lasts" (
+  design: Design,
+  flaw: Flaw?,
+  setup: SetupLength,
+  listed: SetupCalls?,
+  small_budget: u8?,
+) {
+  expect_as_by_hand(Machine { design, flaw }, setup, listed, small_budget, skips: false)
+}
+
+test "a check that skips is the checks begun by hand from each new state" (
+  design: Design,
+  flaw: Flaw?,
+  setup: SetupLength,
+  listed: SetupCalls?,
+  small_budget: u8?,
+) {
+  expect_as_by_hand(Machine { design, flaw }, setup, listed, small_budget, skips: true)
+}
+
+fn spent(report: reentry.Report<Machine>) -> Int { report.tried() + (report.setups?.made else 0) }
+
+test "skipping never spends more, loses a failure, or changes a verdict that wasn't undecided" (
+  design: Design,
+  flaw: Flaw?,
+  setup: SetupLength,
+  listed: SetupCalls?,
+  small_budget: u8?,
+) {
+  machine = Machine { design, flaw }
+  options = Options { setup, budget: small_budget.map(small => Int(small)) else 1_000_000 }
+  (plain, skipping) = (machine.check(options, listed), machine.check_skipping(options, listed))
+  expect spent(skipping) <= spent(plain)
+  for at, pair in plain.pairs() {
+    other = skipping.pairs()[at]
+    expect pair.verdict() == :undecided
+      or (other.verdict() == pair.verdict() and other.failure == pair.failure)
   }
 }
 
@@ -549,6 +635,21 @@ test "raising setup never hides or changes a failure, whatever the budget" (
   machine = Machine { design, flaw }
   lower = machine.check(Options { setup, budget }, listed)
   higher = machine.check(Options { setup: setup + 1, budget }, listed)
+  for at, pair in lower.pairs() {
+    expect pair.failure is none or pair.failure == higher.pairs()[at].failure
+  }
+}
+
+test "raising setup never hides or changes a failure when skipping" (
+  design: Design,
+  flaw: Flaw?,
+  setup: SetupLength,
+  listed: SetupCalls?,
+  budget: u8,
+) {
+  machine = Machine { design, flaw }
+  lower = machine.check_skipping(Options { setup, budget }, listed)
+  higher = machine.check_skipping(Options { setup: setup + 1, budget }, listed)
   for at, pair in lower.pairs() {
     expect pair.failure is none or pair.failure == higher.pairs()[at].failure
   }
