@@ -121,7 +121,7 @@ those of one length in the list's order. There's one table for them all. A pair 
 unsafe from any state, and its failure is from the first of those. A set-up's calls don't count
 toward `depth` or `calls`, and each has its own `max_yields` and `max_time`.
 
-**Set-ups multiply quickly,** and those that reach the same state aren't merged.
+**Set-ups multiply quickly,** and `check` doesn't merge those that reach the same state.
 
 | Calls in the list | `setup: 1` | `setup: 2` | `setup: 3` | `setup: 4` | `setup: 6` |
 |-|-:|-:|-:|-:|-:|
@@ -131,8 +131,8 @@ toward `depth` or `calls`, and each has its own `max_yields` and `max_time`.
 
 Each costs 1 of the budget, as does every injection from its state. So with 100 injections from each
 state, the default budget covers fewer than 100 set-ups. If any is left over, every pair that isn't
-unsafe is undecided, so keep the list short. A copy of your component is held for each set-up that
-has yet to be extended.
+unsafe is undecided, so keep the list short, or [skip](#skipping-set-ups-that-reach-nothing-new) some.
+A copy of your component is held for each set-up that has yet to be extended.
 
 **A call that's invalid in some state should answer with an error,** since set-ups try every order.
 For instance, `pop` on an empty stack should reply `:done(:empty)`. If it panics, is stopped, or
@@ -141,6 +141,63 @@ replies `:refused` or `:deferred`, the whole check fails:
 ```text
 pop fails with no nested call after push, pop: it panicked
 ```
+
+## Skipping set-ups that reach nothing new
+
+Call `check_skipping` in place of `check`, with the same arguments. The emitter in
+[demo/skipping.stet](demo/skipping.stet) has 258 set-ups of up to three calls, which would run out of
+budget, but they only reach 16 states.
+
+```stet
+const calls: List<Operation> = [:on(1), :on(2), :on(3), :off(1), :off(2), :emit]
+
+fn main() {
+  options = reentry.Options { setup: 3 }
+  report = reentry.check_skipping(Emitter {}, [:emit], calls, policy, options, calls)
+  Console.print("{report}")
+}
+```
+
+```text
+attempt  during emit
+on(1)    safe
+on(2)    safe
+on(3)    safe
+off(1)   UNSAFE
+off(2)   UNSAFE
+emit     safe
+
+Tried 2,652 injections. Left over: 0 past the budget, 1278 past the depth and 31788 past the number of calls.
+Made 60 set-ups, of which 45 reached nothing new. Left over: 0 past the budget.
+…
+```
+
+A set-up *reaches nothing new* if it leaves your component in your starting state, or in one that an
+earlier set-up left. It's still made, and costs 1 of the budget. But nothing is checked from it, and
+the longer set-ups that begin with it are neither made nor left over. The others keep their order.
+So once every state has been reached and extended, raising `setup` costs nothing more: this emitter
+takes 96 set-ups at `setup: 4`, and at `setup: 50`.
+
+**Every field is compared,** and not just what `observe` shows, since a hidden flag can change what
+a later call does. So your component has to be a `Key`, as one made of integers, text, lists, records
+and variants is. If it holds a Map, a Set, a Deque, a float or a stored function, call
+`check_skipping_by`, with a named function after the policy that turns a state into a key:
+
+```stet
+type Club { listeners: Set<Int> = Set(), balance: F64 = 0.0 }
+
+fn club_fields(club: Club) -> (List<Int>, u64) { (club.listeners.keys(), club.balance.bits()) }
+
+report = reentry.check_skipping_by(Club {}, operations, attempts, policy, club_fields, options)
+```
+
+States with equal keys count as the same, so **a key that leaves out something which affects a later
+call can hide a fault.** That includes the order of a Map or a Set that you loop over. If your
+component is `Bytes` and skips no field, `bytes.encode` of it is a key with everything in it. You may
+leave out what has no effect, such as a log, which would otherwise make every state new.
+
+Each new state, or its key, is held until the check ends. A list that grows by one number at each of
+10,000 set-ups takes 400 MB that way.
 
 ## What you provide
 
@@ -193,9 +250,10 @@ one. Its `verdict()` is one of these:
 `report.is_safe()` is true if some pair is safe, and none is unsafe or undecided. `report.tried()`
 counts the injections, and `report.left_over` counts those that were found and not tried, as
 `over_budget`, `over_depth` and `over_calls`. More may lie behind each of those. They're totals
-over all states. If `setup` is above 0, `report.setups` has how many set-ups were `made`, and how
-many were `left_over`: not made, within `setup`, and one call longer than one that was made or than
-the empty one.
+over the states that were checked. If `setup` is above 0, `report.setups` has how many set-ups were `made`, and how
+many were `left_over`: not made, within `setup`, and one call longer than the empty one or than one
+that was made and not skipped. If you also asked to skip, `report.skipped_setups` has how many of
+those made reached nothing new, and otherwise it's none.
 
 A nested call that makes a passing run panic or hang is unsafe. Such a stop is also logged, and
 fails a Stet test unless that calls `sim.allow_panics`. An injection that fails without its last
@@ -216,7 +274,9 @@ injected. If other calls came before it, the error is `FailsAfterSetup`, whose `
 It fails with `Canceled` if its task is canceled.
 
 A million injections into the demo's emitter take 20 to 55 seconds, and under 40 MB. A million
-set-ups of four of its calls, with nothing to inject, take about 10 seconds and 100 MB.
+set-ups of four of its calls, with nothing to inject, take about 10 seconds and 100 MB. A
+million set-ups that each reach a new list of up to ten numbers take 5 seconds and 110 MB, or 240 MB
+if you ask to skip.
 
 ## What's proved and what's tested
 
