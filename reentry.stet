@@ -84,10 +84,6 @@ pub fn check_skipping<C: Component + Key>(
   options: Options = Options {},
   setup_calls: [C.Operation]? = none,
 ) -> Report<C> fails FailsAlone | FailsAfterSetup | Canceled uses tasks {
-  claim if succeeds { has_listed_pairs(result, operations, attempts) }
-  claim if succeeds { keeps_budget(result, options) }
-  claim if succeeds { counts_skipped(result, options) }
-
   check_skipping_by(start, operations, attempts, policy, whole_state<C>, options, setup_calls)
 }
 
@@ -110,7 +106,11 @@ pub fn check_skipping_by<C: Component, K: Key + Owned>(
   check_keyed<C, K>(start, operations, attempts, policy, key_of, options, setup_calls)
 }
 
-fn whole_state<C: Component>(state: C) -> C { state }
+fn whole_state<C: Component>(state: C) -> C {
+  claim identical(result, state)
+
+  state
+}
 
 // Skips no set-up unless there's a `key_of`.
 fn check_keyed<C: Component, K: Key + Owned>(

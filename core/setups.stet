@@ -141,6 +141,7 @@ pub fn Setups.make_next(edit self, limits: RunLimits) -> C?
     @kept == old @kept + [@made] and identical(state, @state_after(@made))
   }
 
+  spec earlier = self
   (shorter, choice) = (@kept[@made / @calls.size], @made % @calls.size)
   run = make_call(@stems[0].state, @calls[choice], limits) catch FailsAlone(alone) {
     before = @calls_of(shorter)
@@ -150,14 +151,23 @@ pub fn Setups.make_next(edit self, limits: RunLimits) -> C?
 
   is_new = if @key_of is some(key_of) { @seen.put(key_of(run.end_state)) } else { true }
   length = @stems[0].length + 1
+  proof stems_come_last(earlier)
   if is_new and length < @max_length { @stems.push_back(Stem { state: run.end_state, length }) }
   if choice == @calls.size - 1 { _ = @stems.pop_front() }
   @made += 1
   @runs = proof_only(@runs + [run])
   @choices = proof_only(@choices + [@choices[shorter] + [choice]])
-  if not is_new { return none }
-  @kept.push(@made)
-  run.end_state
+  if is_new { @kept.push(@made) }
+
+  // What held of the earlier set-ups still does.
+  proof {
+    prove every number in 0..@made { identical(@state_after(number), earlier.state_after(number)) }
+    prove every number in 0..@made { @is_new(number) == earlier.is_new(number) }
+    prove is_new == @is_new(@made)
+    prove @first_stem() == earlier.first_stem() + if choice == @calls.size - 1 { 1 } else { 0 }
+  }
+
+  if is_new { run.end_state } else { none }
 }
 
 // Lists the calls of the set-up with this number.

@@ -36,6 +36,21 @@ pub proof fn longer_later<C: Component, K: Key + Owned>(
   }
 }
 
+// If the next set-up will have room for a call, so do all the kept ones that it comes after.
+proof fn stems_come_last<C: Component, K: Key + Owned>(setups: Setups<C, K>) {
+  require not setups.is_finished()
+
+  spec first = setups.first_stem()
+
+  claim if setups.stems[0].length + 1 < setups.max_length {
+    first + setups.stems.size == setups.kept.size
+  }
+
+  if setups.kept.get(first + setups.stems.size) is some(longest) {
+    longer_later(setups, setups.shorter(longest), setups.kept[first])
+  }
+}
+
 // If none is left over, every sequence of the listed calls that's short enough has been made, or
 // begins with a set-up that reached nothing new.
 pub proof fn misses_no_setup<C: Component, K: Key + Owned>(setups: Setups<C, K>, wanted: [Int]) {
@@ -51,6 +66,33 @@ pub proof fn misses_no_setup<C: Component, K: Key + Owned>(setups: Setups<C, K>,
   if wanted.last() is some(last) {
     shorter = wanted[..wanted.size - 1]
     misses_no_setup(setups, shorter)
+    if setups.choices.find(shorter) is some(number) and setups.kept.find(number) is some(at) {
+      spec before = at * setups.calls.size + last
+      prove at < setups.first_stem()
+      prove before < setups.made
+      prove before / setups.calls.size == at and before % setups.calls.size == last
+      prove setups.runs[before].turned_away == false
+      prove setups.choices[before + 1] == wanted
+    }
+  }
+}
+
+// No longer set-up begins with one that reached nothing new.
+pub proof fn nothing_follows_a_skip<C: Component, K: Key + Owned>(
+  setups: Setups<C, K>,
+  skipped: Int,
+  other: Int,
+) {
+  require 0 <= skipped <= setups.made and 0 <= other <= setups.made and other != skipped
+  require not setups.is_new(skipped)
+
+  claim not setups.choices[skipped].is_prefix_of(setups.choices[other])
+
+  decreases other
+
+  numbers_differ(setups, min(skipped, other), max(skipped, other))
+  if other > 0 {
+    nothing_follows_a_skip(setups, skipped, setups.shorter(other))
   }
 }
 
