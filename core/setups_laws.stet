@@ -66,12 +66,11 @@ pub proof fn misses_no_setup<C: Component, K: Key + Owned>(setups: Setups<C, K>,
   if wanted.last() is some(last) {
     shorter = wanted[..wanted.size - 1]
     misses_no_setup(setups, shorter)
+
+    // If the shorter one was kept, it has had every call added, so this one was made.
     if setups.choices.find(shorter) is some(number) and setups.kept.find(number) is some(at) {
       spec before = at * setups.calls.size + last
-      prove at < setups.first_stem()
-      prove before < setups.made
-      prove before / setups.calls.size == at and before % setups.calls.size == last
-      prove setups.runs[before].turned_away == false
+      prove not setups.runs[before].turned_away
       prove setups.choices[before + 1] == wanted
     }
   }
