@@ -131,8 +131,8 @@ toward `depth` or `calls`, and each has its own `max_yields` and `max_time`.
 
 Each costs 1 of the budget, as does every injection from its state. So with 100 injections from each
 state, the default budget covers fewer than 100 set-ups. If any is left over, every pair that isn't
-unsafe is undecided, so keep the list short, or [skip](#skipping-set-ups-that-reach-nothing-new) some.
-A copy of your component is held for each set-up that has yet to be extended.
+unsafe is undecided, so keep the list short, or [skip](#skipping-set-ups-that-reach-nothing-new)
+some. A copy of your component is held for each set-up that has yet to be extended.
 
 **A call that's invalid in some state should answer with an error,** since set-ups try every order.
 For instance, `pop` on an empty stack should reply `:done(:empty)`. If it panics, is stopped, or
@@ -145,8 +145,8 @@ pop fails with no nested call after push, pop: it panicked
 ## Skipping set-ups that reach nothing new
 
 Call `check_skipping` in place of `check`, with the same arguments. The emitter in
-[demo/skipping.stet](demo/skipping.stet) has 258 set-ups of up to three calls, which would run out of
-budget, but they only reach 16 states.
+[demo/skipping.stet](demo/skipping.stet) has 258 set-ups of up to three calls, which would run out
+of budget, but they only reach 16 states.
 
 ```stet
 const calls: List<Operation> = [:on(1), :on(2), :on(3), :off(1), :off(2), :emit]
@@ -179,8 +179,8 @@ So once every state has been reached and extended, raising `setup` costs nothing
 takes 96 set-ups at `setup: 4`, and at `setup: 50`.
 
 **Every field is compared,** and not just what `observe` shows, since a hidden flag can change what
-a later call does. So your component has to be a `Key`, as one made of integers, text, lists, records
-and variants is. If it holds a Map, a Set, a Deque, a float or a stored function, call
+a later call does. So your component has to be a `Key`, as one made of integers, text, lists,
+records and variants is. If it holds a Map, a Set, a Deque, a float or a stored function, call
 `check_skipping_by`, with a named function after the policy that turns a state into a key:
 
 ```stet
@@ -192,9 +192,10 @@ report = reentry.check_skipping_by(Club {}, operations, attempts, policy, club_f
 ```
 
 States with equal keys count as the same, so **a key that leaves out something which affects a later
-call can hide a fault.** That includes the order of a Map or a Set that you loop over. If your
-component is `Bytes` and skips no field, `bytes.encode` of it is a key with everything in it. You may
-leave out what has no effect, such as a log, which would otherwise make every state new.
+call can hide a fault.** That includes the order of a Map or a Set that you loop over, so don't sort
+its entries. If your component is `Bytes` and skips no field, `bytes.encode` of it is a key with
+everything in it. You may leave out what has no effect, such as a log, which would otherwise make
+every state new.
 
 Each new state, or its key, is held until the check ends. A list that grows by one number at each of
 10,000 set-ups takes 400 MB that way.
@@ -249,11 +250,11 @@ one. Its `verdict()` is one of these:
 
 `report.is_safe()` is true if some pair is safe, and none is unsafe or undecided. `report.tried()`
 counts the injections, and `report.left_over` counts those that were found and not tried, as
-`over_budget`, `over_depth` and `over_calls`. More may lie behind each of those. They're totals
-over the states that were checked. If `setup` is above 0, `report.setups` has how many set-ups were `made`, and how
-many were `left_over`: not made, within `setup`, and one call longer than the empty one or than one
-that was made and not skipped. If you also asked to skip, `report.skipped_setups` has how many of
-those made reached nothing new, and otherwise it's none.
+`over_budget`, `over_depth` and `over_calls`. More may lie behind each of those. They're totals over
+the states that were checked. If `setup` is above 0, `report.setups` has how many set-ups were
+`made`, and how many were `left_over`: not made, within `setup`, and one call longer than the empty
+one or than one that was made and not skipped. If you also asked to skip, `report.skipped_setups`
+has how many of those made reached nothing new, and otherwise it's none.
 
 A nested call that makes a passing run panic or hang is unsafe. Such a stop is also logged, and
 fails a Stet test unless that calls `sim.allow_panics`. An injection that fails without its last
@@ -280,10 +281,10 @@ if you ask to skip.
 
 ## What's proved and what's tested
 
-The proofs are for any component that meets the trait, and for checks that return a report. They
-take a run's trace and its opportunities as the package recorded them. It's only tested that `check`
-fails just when it should, that it returns the proved table and counts unchanged, and how they
-print.
+The proofs are for any component that meets the trait, and for checks that return a report. What
+they say of `check` goes for a check that skips too. They take a run's trace and its opportunities
+as the package recorded them. It's only tested that `check` fails just when it should, that it
+returns the proved table and counts unchanged, and how they print.
 
 **Which injections are tried,** from each state
 - Proved: take any run that `check` makes, any opportunity after that run's calls that's within
@@ -301,16 +302,27 @@ print.
 **Set-ups**
 - Proved: no set-up is made twice or is longer than `setup`, shorter ones come first, and each is
   made by one ordinary call from the state that a shorter one left.
-- Proved: unless the budget is used up, every sequence of the list's calls within `setup` is made.
-  Those left over are counted exactly, and then every pair that isn't unsafe is undecided.
+- Proved: unless the budget is used up, every sequence of the list's calls within `setup` is made,
+  or begins with one that was skipped. Those left over are counted exactly, and then every pair that
+  isn't unsafe is undecided.
 - Proved: set-ups and injections together never exceed the budget.
-- Proved: there's one whole check for the starting state and one for each set-up that's made, and
-  the counts are their totals. A pair is unsafe just if one of those checks calls it so, and has the
-  failure from the first, with that set-up's calls.
+- Proved: there's one whole check for the starting state and one for each set-up that's made and
+  not skipped, and the counts are their totals. A pair is unsafe just if one of those checks calls
+  it so, and has the failure from the first, with that set-up's calls.
 - Only tested: that each of those checks begins from the state that its set-up left, and so agrees
   with one begun there by hand. So is that raising `setup` never hides or changes a failure.
 - Only tested: which calls are in the list, the order among set-ups of one length, and what the
   errors hold.
+
+**Skipping**
+- Proved: a set-up is skipped just if its state has the same key as the starting state or an earlier
+  set-up's. That proof is for the key in demo/skipping.stet, and other keys are only tested.
+- Proved: nothing is injected from a skipped set-up, and no longer one begins with it. Each is
+  counted once, and without a key, none is skipped.
+- Only tested: that `check` gives no key, that `check_skipping_by` gives yours, and that
+  `check_skipping` gives the whole component and passes on its arguments.
+- Only tested: that skipping never spends more of the budget, and never loses a failure or changes a
+  verdict that wasn't undecided. Nothing checks that a key of yours tells your states apart.
 
 **Verdicts**
 - Proved: every listed operation has a pair with every listed attempt, and there are no others. A
@@ -349,6 +361,7 @@ These would panic on a bug in the package.
 **The tests** compare the counts, the verdicts and the sizes of the failures with a slow model that
 tries every permutation (tests/model.tests). Its components are generated, and either keep a
 generated policy or break a refusal or a deferral in one of eight ways. With set-ups, reports are
-also compared with checks begun by hand from each state, on any budget. Hand-written components
-cover 15 sound and faulty event buses, mistreated calls in runs that already fail, damage that only
-a later call or a second injection shows, NaNs, panics, endless loops and endless waits.
+also compared with checks begun by hand from each state, on any budget, with and without skipping.
+Hand-written components cover 15 sound and faulty event buses, mistreated calls in runs that already
+fail, damage that only a later call or a second injection shows, NaNs, panics, endless loops and
+endless waits.

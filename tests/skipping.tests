@@ -36,7 +36,7 @@ Emitter is Component {
 const emitter_calls: List<EmitterOp> = [:on(1), :on(2), :on(3), :off(1), :off(2), :emit]
 
 test "an emitter's 16 states are each checked once, within the default budget" {
-  (setup, made) = each((3, 60), (50, 96))
+  (setup, made) = each((3, 60), (4, 96), (50, 96))
   (allow, options) = (allow_all<EmitterOp>, Options { setup })
   report = reentry.check_skipping(Emitter {}, [:emit], emitter_calls, allow, options, emitter_calls)
   expect verdicts(report) == [:safe, :safe, :safe, :unsafe, :unsafe, :safe]
