@@ -11,19 +11,22 @@ Emitter is Component {
     match operation {
       :on(listener) => @listeners.push_unique(listener)
       :off(listener) => @listeners.retain(other => other != listener)
-      :emit => {
-        var at = 0
-        while at < @listeners.size {
-          yield(edit self, @listeners[at])
-          at += 1
-        }
-      }
+      // allow(may-not-terminate): a listener may emit again, but only to the depth of the check.
+      :emit => @emit(yield)
     }
 
     :done(0)
   }
 
   fn observe(self) -> List<Int> { @listeners }
+}
+
+fn Emitter.emit(edit self, yield: fn(edit Emitter, Int)) {
+  var at = 0
+  while at < @listeners.size {
+    yield(edit self, @listeners[at])
+    at += 1
+  }
 }
 
 fn policy(_running: Operation, _listener: Int, _attempt: Operation) -> Treatment { :allow }
