@@ -281,23 +281,30 @@ if you ask to skip.
 
 ## What's proved and what's tested
 
-The proofs are for any component that meets the trait, and for checks that return a report. What
-they say of `check` goes for a check that skips too. They take a run's trace and its opportunities
-as the package recorded them. It's only tested that `check` fails just when it should, that it
-returns the proved table and counts unchanged, and how they print.
+A *run* is one outer operation, with any calls that are injected into it. An *opportunity* is a
+moment in a run when a callback could make a call.
+
+The proofs are for any component, with or without skipping. They all have these limits:
+- **"The same" means `==`,** which ignores the order of a Map or a Set. So a change in that order
+  alone isn't seen in an observed state, an answer or a callback. Two calls in one of your lists
+  that differ only in that way count as one, and the second is never made. If the order matters,
+  use a List.
+- They trust the package's record of what happened in each run, which is only tested.
+- They're about checks that return a report. It's only tested that `check` fails just when it
+  should, that it returns the proved table and counts unchanged, and how they print.
 
 **Which injections are tried,** from each state
-- Proved: take any run that `check` makes, any opportunity after that run's calls that's within
-  `depth` and `calls`, and any attempt. That injection is tried too, unless the budget is used up,
-  and then none of the outer operation's pairs is called safe.
+- Proved: each run is extended by every attempt, at every opportunity after its last call began,
+  within `depth` and `calls`. If the budget prevents that, none of the outer operation's pairs is
+  called safe.
 - Proved: no other injection is tried, none is tried twice, and no more are tried than the budget.
-- Proved: each pair counts exactly its own injections, and each that a run leads on to and that
-  isn't tried is counted once as left over.
+- Proved: each pair counts exactly its own injections. An injection that's found and not tried is
+  counted once as left over.
 - Proved: the limits that are worked out from your options have your `depth`, and your `calls` if
   you gave it. If you didn't, they allow at least two calls, and at least `depth`.
 - Only tested: that a run makes each of its calls at the right place and records every opportunity,
-  that a repeat stays within `depth` and `calls` too, and that `check` passes on each limit and
-  option but `budget`.
+  that a repeat stays within `depth` and `calls` too, and that each option other than `budget`
+  reaches the code that uses it.
 
 **Set-ups**
 - Proved: no set-up is made twice or is longer than `setup`, shorter ones come first, and each is
@@ -319,8 +326,8 @@ returns the proved table and counts unchanged, and how they print.
   set-up's. That proof is for the key in demo/skipping.stet, and other keys are only tested.
 - Proved: nothing is injected from a skipped set-up, and no longer one begins with it. Each is
   counted once, and without a key, none is skipped.
-- Only tested: that `check` gives no key, that `check_skipping_by` gives yours, and that
-  `check_skipping` gives the whole component and passes on its arguments.
+- Only tested: that `check` uses no key, that `check_skipping_by` uses yours, and that
+  `check_skipping` uses the whole component and passes on its arguments.
 - Only tested: that skipping never spends more of the budget, and never loses a failure or changes a
   verdict that wasn't undecided. Nothing checks that a key of yours tells your states apart.
 
@@ -330,7 +337,7 @@ returns the proved table and counts unchanged, and how they print.
   injections failed.
 - Proved: if a report is safe, something was tried, every run passed, and the budget turned nothing
   away.
-- Proved: even if some pairs are unsafe, every run whose calls are all of other pairs passed.
+- Proved: a run can only have failed if one of its nested calls belongs to an unsafe pair.
 - Proved: `report.pair` finds the pair that was asked for, if there is one.
 - Only tested: what a failure holds, which is its fault, its trace and its nested calls.
 
