@@ -64,7 +64,10 @@ None.
 - Once the budget turns away an injection into an operation, all of that operation's pairs that
   aren't unsafe are undecided.
 - An injection that's ruled out in several ways is counted once: by depth, then calls, then budget.
-- An operation or an attempt that's listed twice is tried once.
+- In any of my lists, two calls count as one only if they're equal and also print the same. States,
+  answers and callbacks are compared by equality, so a Map's or a Set's order alone doesn't count.
+- Of the pairs whose calls equal those that I look up, I get the one that prints as I asked, or else
+  the first. The operation and the attempt are each chosen in that way.
 - An outer operation that replies `:refused` or `:deferred` with nothing injected fails the check.
 - While a deferred call is carried out, the policy is asked about it as the running operation, and
   no longer about the one that it waited for.

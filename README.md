@@ -203,7 +203,9 @@ Each new state, or its key, is held until the check ends. A list that grows by o
 ## What you provide
 
 `check(start, operations, attempts, policy, options, setup_calls)` runs each of `operations` on a
-copy of `start`. `attempts` are the calls that a callback may make. The last two are optional.
+copy of `start`. `attempts` are the calls that a callback may make. The last two are optional. In
+each list, two calls count as one only if they're equal and also print the same, so `on_all({1, 2})`
+and `on_all({2, 1})` are both made.
 
 **A component** has two methods. Its types need `==` and have to be printable, so wrap an optional
 answer in a variant of your own. Do the same for a float that may be NaN, which isn't equal to
@@ -239,7 +241,7 @@ deferred call waits for the outermost running operation that defers it, and no f
 ## What you get
 
 `report.pairs()` has each outer operation with each attempt, and `report.pair(outer, attempt)` finds
-one. Its `verdict()` is one of these:
+one, preferring calls that print as those you gave. Its `verdict()` is one of these:
 
 | Verdict | Meaning |
 |-|-|
@@ -286,9 +288,8 @@ moment in a run when a callback could make a call.
 
 The proofs are for any component, with or without skipping. They all have these limits:
 - **"The same" means `==`,** which ignores the order of a Map or a Set. So a change in that order
-  alone isn't seen in an observed state, an answer or a callback. Two calls in one of your lists
-  that differ only in that way count as one, and the second is never made. If the order matters,
-  use a List.
+  alone isn't seen in an observed state, an answer or a callback. If the order matters, use a
+  List. Two listed calls are only the same if they also print the same.
 - They trust the package's record of what happened in each run, which is only tested.
 - They're about checks that return a report. It's only tested that `check` fails just when it
   should, that it returns the proved table and counts unchanged, and how they print.
@@ -338,7 +339,8 @@ The proofs are for any component, with or without skipping. They all have these 
 - Proved: if a report is safe, something was tried, every run passed, and the budget turned nothing
   away.
 - Proved: a run can only have failed if one of its nested calls belongs to an unsafe pair.
-- Proved: `report.pair` finds the pair that was asked for, if there is one.
+- Proved: `report.pair` finds a pair whose calls equal those asked for, if there is one, and no other
+  such pair has more of its calls print as was asked.
 - Only tested: what a failure holds, which is its fault, its trace and its nested calls.
 
 **Refused and deferred calls**

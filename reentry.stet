@@ -3,7 +3,7 @@
 
 pub module
 
-import ./core/component
+import ./core/component { is_same_call }
 import ./core/contain { RunLimits }
 import ./core/explore { has_no_repeats }
 import ./core/judge { Judge }
@@ -155,12 +155,15 @@ fn Options.bounds(self) -> Bounds {
   Bounds { depth: @depth, calls: @calls else max(@depth, 2), budget: @budget }
 }
 
-fn distinct<T: Copy + Owned + Equal>(items: [T]) -> List<T> {
+fn distinct<T: Copy + Owned + Equal + Shown>(items: [T]) -> List<T> {
   claim has_no_repeats(result) and result.all(kept => is_listed(kept, items))
   claim every item in items { result.any(kept => is_same(kept, item)) }
 
   var kept = List<T>()
-  for item in items { kept.push_unique(item) }
+  for item in items {
+    if not kept.any(earlier => is_same_call(earlier, item)) { kept.push(item) }
+  }
+
   kept
 }
 
@@ -205,7 +208,9 @@ spec fn counts_skipped<C: Component>(found: Report<C>, options: Options) -> Bool
 }
 
 // An operation that holds a NaN isn't equal to itself.
-spec fn is_same<T: Equal>(a: T, b: T) -> Bool { a == b or identical(a, b) }
+spec fn is_same<T: Equal + Shown>(a: T, b: T) -> Bool {
+  (a == b and "{a}" == "{b}") or identical(a, b)
+}
 
 spec fn is_listed<T: Equal>(item: T, items: [T]) -> Bool {
   items.any(other => identical(other, item))

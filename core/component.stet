@@ -27,6 +27,14 @@ pub trait Component: Copy + Owned {
   observe(self) -> Self.View uses nothing
 }
 
+// Whether two calls count as one. Equal ones may still act differently, since == ignores the order
+// of a Map or a Set.
+pub fn is_same_call<T: Equal + Shown>(one: T, other: T) -> Bool {
+  one == other and print_alike(one, other)
+}
+
+pub fn print_alike<T: Shown>(one: T, other: T) -> Bool { "{one}" == "{other}" }
+
 // One entry in the trace of a run.
 pub type Event<C: Component> =
   | called(C.Operation)

@@ -2,7 +2,7 @@
 
 part explore_laws
 
-import ./component { Component, acts_though_held_back }
+import ./component { Component, acts_though_held_back, is_same_call }
 import ./contain { Canceled }
 import ./judge { Examined, Fault, Finding, Judge }
 import ./play { Injected, Opening, Script }
@@ -235,8 +235,8 @@ pub spec fn Exploration.is_whole(
     and @search.bounds.calls == bounds.calls
 }
 
-pub spec fn has_no_repeats<T: Equal>(items: [T]) -> Bool {
+pub spec fn has_no_repeats<T: Equal + Shown>(items: [T]) -> Bool {
   every j in 0..items.size {
-    every i in 0..j { items[i] != items[j] }
+    every i in 0..j { not is_same_call(items[i], items[j]) }
   }
 }

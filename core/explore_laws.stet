@@ -99,9 +99,11 @@ pub proof fn passing_runs_are_not_blamed<C: Component>(exploration: Exploration<
 }
 
 spec fn have_same_calls<C: Component>(a: Script<C>, b: Script<C>) -> Bool {
-  a.outer == b.outer and a.injected.size == b.injected.size and every i, call in a.injected {
-    call.at == b.injected[i].at and call.operation == b.injected[i].operation
-  }
+  is_same_call(a.outer, b.outer)
+    and a.injected.size == b.injected.size
+    and every i, call in a.injected {
+      call.at == b.injected[i].at and is_same_call(call.operation, b.injected[i].operation)
+    }
 }
 
 spec fn adds_call<C: Component>(

@@ -82,25 +82,27 @@ pub fn find_ordering<C: Component>(
   none
 }
 
-// Returns the positions of the calls that could go first. Of several equal calls, it gives only the
+// Returns the positions of the calls that could go first. Of several like calls, it gives only the
 // one that ended first, since any call that waits for a later one waits for that one too. Otherwise
-// n equal calls inside one another would be tried in n! orders.
+// n like calls inside one another would be tried in n! orders.
 fn candidates<C: Component>(calls: [TimedCall<C>], orderings: Orderings) -> List<Int> {
-  // It gives no call that has to wait, and of the rest, it leaves out only equals of those it
-  // gives.
+  // It gives no call that has to wait, and of the rest, it leaves out only the likes of those
+  // it gives.
   claim every at in result {
     0 <= at < calls.size and not has_to_wait(calls[at], calls, orderings)
   }
 
   claim every at, timed in calls {
     has_to_wait(timed, calls, orderings)
-      or result.any(given => given == at or (given < at and calls[given].call == timed.call))
+      or result.any(given => given == at or (given < at and calls[given].call.is_like(timed.call)))
   }
 
   var found = List<Int>()
   for at, timed in calls {
     is_waiting = calls.any(other => must_precede(other.span, timed.span, orderings))
-    if not is_waiting and found.all(earlier => calls[earlier].call != timed.call) { found.push(at) }
+    if not is_waiting and found.all(earlier => not calls[earlier].call.is_like(timed.call)) {
+      found.push(at)
+    }
   }
 
   found

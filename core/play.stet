@@ -4,7 +4,7 @@
 // once the operation that it waits for has returned. That shows what the component should do. To
 // see what it really does, play it with no policy, so that every call reaches it.
 
-import ./component { Component, Event, Reply, holds_back_cleanly, shows }
+import ./component { Component, Event, Reply, holds_back_cleanly, print_alike, shows }
 import ./policy { Ruling, Treatment, rule }
 
 // A moment at which a callback can call back: as it starts, or after a call that it made. A call
@@ -50,6 +50,11 @@ pub data Call<C: Component> {
   operation: C.Operation,
   callbacks: List<C.Callback>,
   reply: Reply<C.Answer>,
+}
+
+// Whether one call could take the other's place in an ordering.
+pub fn Call.is_like(self, other: Call<C>) -> Bool {
+  self == other and print_alike(@operation, other.operation)
 }
 
 // When a call ran, by a clock that ticks whenever one begins or ends.

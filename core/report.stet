@@ -3,7 +3,7 @@
 part report_text
 
 import unicode
-import ./component { Component, Event }
+import ./component { Component, Event, print_alike }
 import ./judge { Fault }
 import ./search { LeftOver }
 
@@ -62,7 +62,8 @@ pub data Report<C: Component> {
   skipped_setups: Size? = none,
 }
 
-// Returns none unless `outer` was listed as an operation, and `attempt` as an attempt.
+// Returns none unless `outer` was listed as an operation, and `attempt` as an attempt. Of several
+// equal calls, it prefers the one that prints the same, and then the first.
 pub fn Report.pair(self, outer: C.Operation, attempt: C.Operation) -> Pair<C>? {
   claim (result is none)
     == @rows.all(row => row.all(pair => pair.outer != outer or pair.attempt != attempt))
@@ -72,7 +73,25 @@ pub fn Report.pair(self, outer: C.Operation, attempt: C.Operation) -> Pair<C>? {
       and @rows.any(row => row.any(pair => identical(pair, found)))
   }
 
-  @pairs().first_where(pair => pair.outer == outer and pair.attempt == attempt)
+  // No other pair with equal calls prints more as was asked.
+  claim if result is some(found) {
+    every row in @rows {
+      every pair in row {
+        if pair.outer == outer and pair.attempt == attempt {
+          pair.likeness(outer, attempt) <= found.likeness(outer, attempt)
+        }
+      }
+    }
+  }
+
+  @pairs()
+    .filter(pair => pair.outer == outer and pair.attempt == attempt)
+    .max_by(pair => pair.likeness(outer, attempt))
+}
+
+// Counts how many of a pair's two calls print as these do.
+fn Pair.likeness(self, outer: C.Operation, attempt: C.Operation) -> Int {
+  Int(print_alike(@outer, outer)) + Int(print_alike(@attempt, attempt))
 }
 
 pub fn Report.pairs(self) -> List<Pair<C>> { @rows.flat_map(row => row) }
