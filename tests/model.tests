@@ -201,7 +201,10 @@ fn explains(order: [Record], start: Int, actual: Machine, orderings: Orderings) 
   for at, record in order {
     if not order[at + 1..].all(later => may_come_before(record, later, orderings)) { return false }
     answer = machine.execute(record.op, false, (edit _, _) => {})
-    if answer != record.answer or machine.log[at].callbacks != record.callbacks { return false }
+    if machine.log[at].callbacks != record.callbacks { return false }
+
+    // No caller gets a deferred call's answer.
+    if answer != record.answer and not record.was_deferred { return false }
   }
 
   machine.value == actual.value
@@ -284,12 +287,7 @@ fn check(design: Design, options: Options, flaw: Flaw? = none) -> reentry.Report
   reentry.check(Machine { design, flaw }, ops, ops, treatment(_, _, _, design), options)
 }
 
-test "counts and verdicts match the model" (
-  design: Design,
-  depth: Small,
-  calls: Small,
-  orderings: Orderings,
-) {
+fn expect_verdicts_as_in_model(design: Design, depth: Small, calls: Small, orderings: Orderings) {
   var model = Model { design, depth, calls, orderings }
   for outer in ops { model.visit(outer, [], true) }
 
@@ -305,6 +303,26 @@ test "counts and verdicts match the model" (
       expect failure.fault == :no_ordering and failure.calls.last()?.operation == pair.attempt
     }
   }
+}
+
+test "counts and verdicts match the model" (
+  design: Design,
+  depth: Small,
+  calls: Small,
+  orderings: Orderings,
+) {
+  expect_verdicts_as_in_model(design, depth, calls, orderings)
+}
+
+// Generated designs seldom have a call that's deferred, is interrupted as it's carried out, and has
+// an answer that shows it.
+test "the same goes for each kind of call that's deferred, and that others may then interrupt" {
+  design = Design {
+    bodies: [[each(Instruction.all)], [each(Instruction.all), :call_out, each(Instruction.all)]],
+    treatments: [:allow, :defer, :allow, :defer, :allow, :allow, :allow, :allow],
+  }
+
+  expect_verdicts_as_in_model(design, 2, 2, each(Orderings.all))
 }
 
 // Whether a failure's trace shows what its fault says.
