@@ -30,6 +30,8 @@ None.
     injected from it, and nothing is made from it.
 15. Asking to skip never spends more of the budget than the same check does without it, so long as
     that check returns a report.
+16. No verdict depends on the answer of a deferred call that's being carried out. Its callbacks and
+    effects still count.
 
 ## Other rules
 - `calls` is a limit, beside the spec's depth and budget, since a callback can make any number of

@@ -223,7 +223,7 @@ deferred call waits for the outermost running operation that defers it, and no f
 | Treatment | The component has to |
 |-|-|
 | `:allow` | Run the call. Every call's answer and callbacks, and the final state, must match a permitted ordering of ordinary calls. |
-| `:defer` | Reply `:deferred` with no visible effect, and carry the call out exactly once, after the steps of the operation that it waits for, and before that returns. Calls that wait for the same operation go in the order that they were made. |
+| `:defer` | Reply `:deferred` with no visible effect, and carry the call out exactly once, after the steps of the operation that it waits for, and before that returns. Calls that wait for the same operation go in the order that they were made. The answer that it has then is ignored, since no caller gets it, but its callbacks and effects count. |
 | `:refuse` | Reply `:refused`, and go on as if the call had never been made. |
 
 **Options** are passed as in `reentry.Options { depth: 3 }`.
@@ -358,11 +358,12 @@ The proofs are for any component, with or without skipping. They all have these 
 
 **Allowed calls**
 - Proved: an ordering that's found has each call once and keeps the order that `orderings` asks for.
-  Made as ordinary calls, each from the state that the last one left, they gave the same callbacks
-  and answers.
-- Only tested: the record of when each call ran and whether it was deferred, that a run fails unless
-  an ordering is found, that the final state and the calls after it match too, and that one is found
-  whenever it exists. So it's only tested that a sound component is never called unsafe.
+  Made as ordinary calls, each from the state that the last one left, they gave the same callbacks,
+  and the same answers wherever one was recorded.
+- Only tested: the record of when each call ran and whether it was deferred, that just a deferred
+  call's answer is left out of it, that a run fails unless an ordering is found, that the final
+  state and the calls after it match too, and that one is found whenever it exists. So it's only
+  tested that a sound component is never called unsafe.
 
 **Checked at run time:** that a run's opportunities come in order, and some indexes and counters.
 These would panic on a bug in the package.

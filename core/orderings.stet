@@ -2,7 +2,7 @@
 
 import ./component { Component }
 import ./contain { Canceled, RunLimits, call_alone }
-import ./play { Run, Span, TimedCall }
+import ./play { Call, Run, Span, TimedCall }
 
 // Which orderings are permitted. In all of them, a deferred call follows what it waited for.
 pub type Orderings =
@@ -71,7 +71,7 @@ pub fn find_ordering<C: Component>(
     }
 
     alone = call_alone(state, call.operation, enough) else continue
-    if alone.calls[0].call != call { continue }
+    if not stands_for(alone.calls[0].call, call) { continue }
     rest = calls[..at] + calls[at + 1..]
 
     // allow(may-not-terminate): each level has one call fewer.
@@ -80,6 +80,12 @@ pub fn find_ordering<C: Component>(
   }
 
   none
+}
+
+// Whether an ordinary call has all the results that a call was seen to have.
+fn stands_for<C: Component>(ordinary: Call<C>, call: Call<C>) -> Bool {
+  if ordinary.callbacks != call.callbacks { return false }
+  if call.reply is :done(none) { ordinary.reply is :done(_) } else { ordinary.reply == call.reply }
 }
 
 // Returns the positions of the calls that could go first. Of several like calls, it gives only the
@@ -131,6 +137,10 @@ spec fn plays_from<C: Component>(state: C, replays: [Replay<C>]) -> Bool {
       replay.timed.call.operation,
     )
       and replay.alone.calls.size > 0
-      and replay.alone.calls[0].call == replay.timed.call
+      and replay.alone.calls[0].call.callbacks == replay.timed.call.callbacks
+      and match (replay.alone.calls[0].call.reply, replay.timed.call.reply) {
+        (:done(_), :done(none)) => true
+        (ordinary, seen) => ordinary == seen
+      }
   }
 }

@@ -45,11 +45,12 @@ pub fn Script.pinned_to(self, openings: [Opening]) -> Script<C> {
   pinned
 }
 
-// A call that reached the component, and what came of it. `callbacks` has only its own yields.
+// A call that reached the component, and what came of it. `callbacks` has only its own yields. A
+// deferred call's answer is none, since no caller gets it.
 pub data Call<C: Component> {
   operation: C.Operation,
   callbacks: List<C.Callback>,
-  reply: Reply<C.Answer>,
+  reply: Reply<C.Answer?>,
 }
 
 // Whether one call could take the other's place in an ordering.
@@ -182,7 +183,13 @@ fn Player.perform(
   })
 
   span = Span { began, ended: @tick(), was_deferred }
-  @calls.push(TimedCall { call: Call { operation, callbacks, reply }, span })
+  heard: Reply<C.Answer?> = match reply {
+    :done(answer) => :done(if was_deferred { none } else { answer })
+    :deferred => :deferred
+    :refused => :refused
+  }
+
+  @calls.push(TimedCall { call: Call { operation, callbacks, reply: heard }, span })
   reply
 }
 
