@@ -1,7 +1,13 @@
 # Notes
 
 ## Open questions
-None.
+- Rule 10: should calls that came from several of an operation's callbacks be repeated at every
+  combination of another's yields? They're only repeated at the same yields, since the combinations
+  grow exponentially with `calls`. So a fault is missed if it takes calls from several callbacks,
+  and only shows at other yields.
+- Is rule 10 worth its cost for an operation that defers calls at hundreds of yields? Any yield may
+  be the one that shows a fault, so each is tried, and README.md has the times. Trying only some
+  would take a new option.
 
 ## Rules that must always hold
 1. Every injection that I can reach within my depth, calls and budget is tried, and none is tried
@@ -17,8 +23,8 @@ None.
 8. Unless I lower `calls` or the budget runs out, any depth of 1 or more tries two calls in turn, so
    a second deferred call that's lost is reported.
 9. Nothing is injected deeper than my depth, or with more calls than I gave.
-10. A deferred call that takes effect again when its injection is repeated is reported, however many
-    calls that injection has.
+10. A deferred call is reported if it takes effect again when the same calls are next deferred,
+    inside any operation that I listed, however many calls its injection has.
 11. Unless the budget runs out, a pair is unsafe exactly when a check without set-ups calls it so,
     begun by hand from my starting state or from some set-up's. That includes the set-ups that
     skipping leaves unmade, so long as any key that I give tells my states apart.
@@ -59,9 +65,13 @@ None.
 - An injection with a refused or deferred call is also made a second time, from the state that it
   left, however many calls it has. That has to go as it would have if the first had kept the policy.
   It isn't counted as tried.
-- In that repeat, each call is made at the same yield of the call that it was inside. If that call
+- From that state, it's also repeated inside each other operation or attempt that yields and
+  finishes as an ordinary call there.
+- In a repeat, each call is made at the same yield of the call that it was inside. If that call
   returns without getting there, it's made just afterward, or left out if that was the outer
   operation.
+- If a call was deferred, and just one of the outer operation's callbacks made calls, there's a
+  repeat at each other yield of those operations and attempts too, and of its own operation.
 - An injection that fails, even by a panic, is still extended by further calls.
 - Once the budget turns away an injection into an operation, all of that operation's pairs that
   aren't unsafe are undecided.

@@ -262,11 +262,21 @@ A nested call that makes a passing run panic or hang is unsafe. Such a stop is a
 fails a Stet test unless that calls `sim.allow_panics`. An injection that fails without its last
 call too may be played several times, so it can be stopped more than once.
 
-To find hidden damage, each listed call is made once more after every injection, and an injection
-with a refused or deferred call is repeated. Those runs can be stopped too, so a listed call that
-hangs by itself costs several times `max_time` for each injection. The remedy is to lower
-`max_time`: one such check of 18 injections took 49 s by default, and 1 s at 20ms, with the same
-table. Damage that takes more than one further call or injection to show is missed.
+To find hidden damage, each listed call is made once more after every injection. Those runs can be
+stopped too, so a listed call that hangs by itself costs several times `max_time` for each
+injection. The remedy is to lower `max_time`: one such check of 18 injections took 49 s by default,
+and 1 s at 20ms, with the same table. Damage that takes more than one further call or injection to
+show is missed.
+
+An injection with a refused or deferred call is also repeated from the state that it left, inside
+each operation or attempt that yields there. That finds a queue that's never emptied. Repeats aren't
+counted as injections.
+- **If no listed operation can take the calls again, nothing can show.** A cache's `put(3)` only
+  yields the first time, so list `put(4)` too.
+- If a call was deferred and they all came from one callback, they're repeated at every yield.
+  Otherwise they're only repeated at the same yields, counting from the first.
+- So keep a deferring operation's yields few. With four attempts and `calls: 1`, one that yields 100
+  times takes 0.3 s, and one that yields 1,000 times takes over 3 minutes.
 
 Deferred calls are only told apart by their callbacks and the observed state. So once one has been
 lost, repeated or reordered, a later call in that run may be blamed wrongly. Mend the failure with
@@ -355,6 +365,7 @@ The proofs are for any component, with or without skipping. They all have these 
   callback, answer or observed state can't be seen at all.
 - Only tested: that an injection with a refused or deferred call is repeated. The tests try every
   mix of up to four allowed, deferred and refused calls in turn, and some injections of up to 100.
+  Repeats inside other calls are compared with a search by hand of every two yields.
 
 **Allowed calls**
 - Proved: an ordering that's found has each call once and keeps the order that `orderings` asks for.

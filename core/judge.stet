@@ -7,9 +7,11 @@
 // that's left set, or a deferred call that stays in its queue, only shows in the next call. The
 // first repeats the injection too, since such a queue may not be read until another call joins it.
 
-part blame, differences
+part blame, differences, repeats
 
-import ./component { Component, Event, Reply, acts_though_held_back, holds_back_cleanly }
+import ./component {
+  Component, Event, Reply, acts_though_held_back, holds_back_cleanly, is_same_call,
+}
 import ./contain { Canceled, Outcome, RunLimits, Stop, contain }
 import ./orderings { Orderings, find_ordering }
 import ./play { Opening, Policy, Run, Script }
@@ -99,12 +101,10 @@ fn Judge.compare_with_policy(self, script: Script<C>, actual: Run<C>) -> Finding
 
 fn Judge.compare_runs(self, script: Script<C>, actual: Run<C>, expected: Run<C>) -> Finding<C>? {
   if actual.trace != expected.trace { return mismatch(actual.trace, expected.trace) }
-  var found = @later_difference(actual.end_state, expected.end_state)
-  if found is none and actual.turned_away {
-    found = @play_from_both(script, actual.end_state, expected.end_state)
-  }
+  later = try @later_difference(actual.end_state, expected.end_state, hosts => {
+    if actual.turned_away { repeats_of(script, actual, hosts) } else { [] }
+  })
 
-  later = try found
   Finding {
     fault: if part_at_nans(later.actual, later.expected) {
       :not_repeatable
@@ -121,7 +121,7 @@ fn Judge.compare_with_orderings(self, run: Run<C>) -> Finding<C>? {
   var near_miss: Difference<C>? = none
   ordering = find_ordering(@start, run.calls, @orderings, @limits, end_state => {
     if end_state.observe() != view { return false }
-    near_miss = @later_difference(run.end_state, end_state)
+    near_miss = @later_difference(run.end_state, end_state, _ => [])
     near_miss is none
   })
 
@@ -134,10 +134,28 @@ fn Judge.compare_with_orderings(self, run: Run<C>) -> Finding<C>? {
   }
 }
 
-fn Judge.later_difference(self, actual_state: C, expected_state: C) -> Difference<C>? {
+// Makes each listed call from both states, and then plays each script that `repeats` gives.
+fn Judge.later_difference(
+  self,
+  actual_state: C,
+  expected_state: C,
+  repeats: fn([Host<C>]) -> List<Script<C>>,
+) -> Difference<C>? {
+  var hosts = List<Host<C>>()
   for operation in @follow_ups {
-    found = @play_from_both(Script<C> { outer: operation }, actual_state, expected_state)
-    if found is not none { return found }
+    (actual, expected) =
+      @play_from_both(Script<C> { outer: operation }, actual_state, expected_state)
+    if not are_alike(actual, expected) { return difference_of(actual, expected) }
+
+    // One that's stopped never gets to the calls that it defers.
+    if actual is :finished(run) and run.yields() > 0 {
+      hosts.push(Host { operation, yields: run.yields() })
+    }
+  }
+
+  for script in repeats(hosts) {
+    (actual, expected) = @play_from_both(script, actual_state, expected_state)
+    if not are_alike(actual, expected) { return difference_of(actual, expected) }
   }
 
   none
@@ -148,8 +166,8 @@ fn Judge.play_from_both(
   script: Script<C>,
   actual_state: C,
   expected_state: C,
-) -> Difference<C>? {
+) -> (Outcome<C>, Outcome<C>) {
   (actual, _) = contain(actual_state, script, none, @limits)
   (expected, _) = contain(expected_state, script, none, @limits)
-  if are_alike(actual, expected) { none } else { difference_of(actual, expected) }
+  (actual, expected)
 }

@@ -45,6 +45,16 @@ pub fn Script.pinned_to(self, openings: [Opening]) -> Script<C> {
   pinned
 }
 
+// Moves a pinned script's calls into another outer operation, and this many of its yields later.
+pub fn Script.moved(self, outer: C.Operation, later_by: Int) -> Script<C> {
+  var injected = copy @injected
+  for edit call in injected {
+    if edit call.pin is some(pin) and pin.depth == 1 { pin.own_yields += later_by }
+  }
+
+  Script { outer, injected }
+}
+
 // A call that reached the component, and what came of it. `callbacks` has only its own yields. A
 // deferred call's answer is none, since no caller gets it.
 pub data Call<C: Component> {
@@ -75,6 +85,8 @@ pub type Run<C: Component> {
 }
   // A call that the player holds back does nothing that shows.
   claim @turned_away or holds_back_cleanly(@trace)
+
+pub fn Run.yields(self) -> Size { @trace.count(event => event is :yielded(_, _)) }
 
 pub spec fn Run.is_of(self, start: C, script: Script<C>) -> Bool {
   identical(@start, start) and identical(@script, script)
