@@ -19,7 +19,8 @@
    run whose calls are all safe passes.
 6. A component that keeps its policy is never called unsafe, unless it shows a NaN or a limit stops
    it.
-7. Every unsafe pair comes with the nested call that fails, even if it makes my component panic.
+7. Every unsafe pair comes with the nested call that fails, even if it makes my component panic. A
+   failure's last nested call is its pair's attempt, and is the call that its trace marks.
 8. Unless I lower `calls` or the budget runs out, any depth of 1 or more tries two calls in turn, so
    a second deferred call that's lost is reported.
 9. Nothing is injected deeper than my depth, or with more calls than I gave.
@@ -52,10 +53,17 @@
   against the policy or with the wrong effect, or let in against it. An allowed call that runs
   isn't, even if its run matches no ordering or it panics. A deferred call that's lost is blamed,
   whatever jammed its queue.
+- In such a run, a difference that comes only from a NaN or from running out of time is no reason to
+  blame a call. Two values that hold a NaN count as the same there if they print the same. A
+  difference between two runs has to show again with three times `max_time`, so a call that should
+  be refused and never replies is still blamed.
+- If an injection fails before it gets to its last call, though it passed without that call, the
+  pair is still unsafe, and the call is shown at the last opportunity before it was due. If there
+  was none, the check fails, as the operation went wrong with nothing injected.
 - Once an earlier call has visibly broken the policy, a later one is only held to its own reply. If
   that's `:deferred`, it may wait for any operation that it's inside, if the component would let it
   in once that has returned.
-- A NaN doesn't equal another, so a sound component that shows one is unsafe, with the fault
+- A NaN doesn't equal another, so a call that makes a passing run show one is unsafe, with the fault
   `:not_repeatable`.
 - A callback counts as an effect, so a call mustn't yield as it's being refused or deferred.
 - After each injection, every listed operation is tried once more as an ordinary call, and has to

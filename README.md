@@ -260,7 +260,9 @@ has how many of those made reached nothing new, and otherwise it's none.
 
 A nested call that makes a passing run panic or hang is unsafe. Such a stop is also logged, and
 fails a Stet test unless that calls `sim.allow_panics`. An injection that fails without its last
-call too may be played several times, so it can be stopped more than once.
+call too may be played several times, so it can be stopped more than once. That call isn't blamed
+for a difference that comes only from a NaN or from running out of time. To tell, values that hold a
+NaN are compared by how they print, and the runs are played again with three times `max_time`.
 
 To find hidden damage, each listed call is made once more after every injection. Those runs can be
 stopped too, so a listed call that hangs by itself costs several times `max_time` for each
@@ -351,12 +353,15 @@ The proofs are for any component, with or without skipping. They all have these 
 - Proved: a run can only have failed if one of its nested calls belongs to an unsafe pair.
 - Proved: `report.pair` finds a pair whose calls equal those asked for, if there is one, and no other
   such pair has more of its calls print as was asked.
-- Only tested: what a failure holds, which is its fault, its trace and its nested calls.
+- Only tested: what a failure holds, which is its fault, its trace and its nested calls. So is that
+  its last nested call is its pair's attempt, and that a NaN or running out of time gets no call
+  blamed in a run that already fails.
 
 **Refused and deferred calls**
 - Proved: if an injection's last call is refused or deferred, but yields or changes the observed
   state before it replies, its pair is unsafe. That holds even if the run fails without that call,
-  or panics afterward. No run passes with such a call anywhere in it.
+  or panics afterward. If the state holds a NaN before and after, that's only proved of a change
+  that prints. No run passes with such a call anywhere in it.
 - Proved: of the policy's answers, the strictest wins, and the first that defers says which
   operation the call waits for. It's only tested that each running operation is asked, outermost
   first.

@@ -3,6 +3,7 @@
 // If the run passes without that call, it is. Otherwise an earlier call has taken the blame for the
 // run, and the last one is judged on its own. The run is played again with just that call held back
 // by the player, so that the earlier calls do the same harm in both, and any difference is its own.
+// That's unless it only comes from a NaN, or from how far a run got before its time was up.
 
 part of judge
 
@@ -29,7 +30,19 @@ pub fn Judge.blame(self, script: Script<C>, run: Examined<C>, fails_without_it: 
     return found_by_reply(fault, run.outcome, at)
   }
 
-  @judge_last_call(script.pinned_to(run.openings), run, at)
+  found = try @judge_last_call(script, run.outcome, run.openings)
+  if @shows_with_more_time(script, found) { found } else { none }
+}
+
+// A difference that comes from running out of time moves or goes if there's more. The last call may
+// begin just before the limit and take nearly as long itself, so twice as much is barely enough.
+fn Judge.shows_with_more_time(self, script: Script<C>, found: Finding<C>) -> Bool {
+  patient = Judge { ..self, limits: RunLimits { ..@limits, time: @limits.time * 3 } }
+  (outcome, openings) = contain(@start, script, none, patient.limits)
+  again = patient.judge_last_call(script, outcome, openings) else return false
+  end = first_difference(found.trace, found.expected, :agree) + 1
+  traces_agree(found.trace.first_items(end), again.trace.first_items(end), :agree)
+    and traces_agree(found.expected.first_items(end), again.expected.first_items(end), :agree)
 }
 
 // Returns a fault if the last call, which is event number `at`, is refused or deferred, but yields
@@ -39,8 +52,7 @@ fn visible_effect<C: Component>(trace: [Event<C>], at: Size) -> Fault? {
 
   (end, reply, view) = try return_of(trace, at)
   if end == at + 1 and trace[at - 1] is :yielded(_, seen) | :returned(_, seen) {
-    if seen == view { return none }
-    if holds_nan(seen) and holds_nan(view) { return :not_repeatable }
+    if values_agree(seen, view) { return none }
   }
 
   match reply {
@@ -50,24 +62,31 @@ fn visible_effect<C: Component>(trace: [Event<C>], at: Size) -> Fault? {
   }
 }
 
-fn Judge.judge_last_call(self, script: Script<C>, run: Examined<C>, at: Size) -> Finding<C>? {
-  reply = return_of(run.outcome.trace(), at).map(((_, own_reply, _)) => own_reply)
-  if @due_ruling(script, run.outcome.trace(), at) is some(ruling) {
-    if ruling != :allow { return @compare_held_back(script, run.outcome, ruling) }
+fn Judge.judge_last_call(
+  self,
+  unpinned: Script<C>,
+  outcome: Outcome<C>,
+  openings: [Opening],
+) -> Finding<C>? {
+  if not unpinned.made_last_call(outcome.trace()) { return none }
+  script = unpinned.pinned_to(openings)
+  at = script.injected[script.injected.size - 1].at
+  reply = return_of(outcome.trace(), at).map(((_, own_reply, _)) => own_reply)
+  if @due_ruling(script, outcome.trace(), at) is some(ruling) {
+    if ruling != :allow { return @compare_held_back(script, outcome, ruling) }
     if reply is not some(:refused | :deferred) { return none }
-    return found_by_reply(:not_allowed, run.outcome, at)
+    return found_by_reply(:not_allowed, outcome, at)
   }
 
   // With no ruling to go by, the call is held to the component's own reply.
-  if reply is some(:refused) { return @compare_held_back(script, run.outcome, :refuse) }
+  if reply is some(:refused) { return @compare_held_back(script, outcome, :refuse) }
   if reply is not some(:deferred) { return none }
 
   // It may wait for any operation that it's inside. If none fits, the outermost's run is shown.
-  opening =
-    run.openings.first_where(opening => opening.at == at) else panic("a call has an opening")
+  opening = openings.first_where(opening => opening.at == at) else panic("a call has an opening")
   var finding: Finding<C>? = none
   for level in reverse 0..opening.depth {
-    finding = try @compare_held_back(script, run.outcome, :defer(level))
+    finding = try @compare_held_back(script, outcome, :defer(level))
   }
 
   finding
@@ -77,7 +96,7 @@ fn Judge.judge_last_call(self, script: Script<C>, run: Examined<C>, at: Size) ->
 // parted from the policy's before then, since a sound component would never have got that call.
 fn Judge.due_ruling(self, script: Script<C>, trace: [Event<C>], at: Size) -> Ruling? {
   (ideal, openings) = contain(@start, script, @policy, @limits)
-  if ideal.trace().first_items(at + 1) != trace.first_items(at + 1) { return none }
+  if first_difference(ideal.trace(), trace, :agree) <= at { return none }
 
   // A call that's held back takes two events, and its callback then has another opening.
   openings.first_where(opening => opening.at == at + 2)?.last_ruling else Ruling.allow
@@ -93,20 +112,23 @@ fn Judge.compare_held_back(
   var held_back = copy script
   edit last = held_back.injected[script.injected.size - 1]
   last.ruling = ruling
-  through_reply = last.at + 2
+  at = last.at
   (expected, _) = contain(@start, held_back, none, @limits)
+
+  // Nothing that comes before the call is its doing.
+  if first_difference(actual.trace(), expected.trace(), :agree) <= at { return none }
   if (actual, expected) is (:finished(run), :finished(due)) {
     // If the component turns the player's call away too, the two runs could lose it alike.
     if due.calls.any(timed => timed.span.was_deferred and timed.call.reply is not :done(_)) {
       return Finding { fault: :bad_deferral, trace: run.trace }
     }
 
-    return @compare_runs(script, run, due)
+    return @compare_runs(script, run, due, :agree)
   }
 
-  if are_alike(actual, expected, through_reply) { return none }
-  shown = difference_of(actual, expected)
-  mismatch(shown.actual, shown.expected)
+  if are_alike(actual, expected, at + 2, :agree) { return none }
+  shown = difference_of(actual, expected, :agree)
+  mismatch(shown.actual, shown.expected, :agree)
 }
 
 // A finding that's plain once the last call, which is event number `at`, has replied.

@@ -35,6 +35,13 @@ pub fn is_same_call<T: Equal + Shown>(one: T, other: T) -> Bool {
 
 pub fn print_alike<T: Shown>(one: T, other: T) -> Bool { "{one}" == "{other}" }
 
+pub fn holds_nan<T: Equal>(value: T) -> Bool { value != value }
+
+// Whether two values may be the same, though a NaN in each keeps them from being equal.
+pub fn differ_only_by_nans<T: Equal + Shown>(one: T, other: T) -> Bool {
+  holds_nan(one) and holds_nan(other) and print_alike(one, other)
+}
+
 // One entry in the trace of a run.
 pub type Event<C: Component> =
   | called(C.Operation)
@@ -52,13 +59,18 @@ pub spec fn holds_back_cleanly<C: Component>(trace: [Event<C>]) -> Bool {
 }
 
 // Whether the call that's event number `at` has no others inside it, and is refused or deferred,
-// but yields or changes the observed state first.
+// but yields or changes the observed state first. Beside a NaN, a change only counts if it prints.
 pub spec fn acts_though_held_back<C: Component>(trace: [Event<C>], at: Int) -> Bool {
   0 < at and any end in at + 1..trace.size {
     trace[at + 1..end].all(event => event is :yielded(_, _))
       and trace[end] is :returned(:refused | :deferred, view)
-      and (end > at + 1 or not shows(trace[at - 1], view))
+      and (end > at + 1 or not may_show(trace[at - 1], view))
   }
+}
+
+spec fn may_show<C: Component>(event: Event<C>, view: C.View) -> Bool {
+  event is :yielded(_, seen) | :returned(_, seen)
+    and (seen == view or (seen != seen and view != view and "{seen}" == "{view}"))
 }
 
 // A view that holds a NaN isn't equal to itself.

@@ -2,7 +2,7 @@
 
 part explore_laws
 
-import ./component { Component, acts_though_held_back, is_same_call }
+import ./component { Component, Event, acts_though_held_back, is_same_call }
 import ./contain { Canceled }
 import ./judge { Examined, Fault, Finding, Judge }
 import ./play { Injected, Opening, Script }
@@ -140,7 +140,7 @@ fn Exploration.try_next(edit self, judge: Judge<C>, plan: Plan) fails FailsAlone
   if plan.parent is some(parent) {
     edit pair = @rows[plan.outer][plan.steps[plan.steps.size - 1].attempt]
     if pair.failure is none and judge.blame(script, run, @has_failed[parent]) is some(found) {
-      pair.failure = failure_of(script, found)
+      pair.failure = failure_of(script, run, found)
     }
 
     pair.tried += 1
@@ -187,12 +187,26 @@ pub fn Exploration.report(self) -> Report<C> {
   Report { rows: @rows, left_over: @search.left_over }
 }
 
-fn failure_of<C: Component>(script: Script<C>, finding: Finding<C>) -> Failure<C> {
-  lead_up = finding.trace.first_items(script.injected[script.injected.size - 1].at + 1)
+// The failure's nested calls end with the script's last. If the run was stopped early or went
+// another way, that's shown at the last opening before it was due. With no opening, nothing was
+// nested, so it's the outer operation that failed.
+fn failure_of<C: Component>(script: Script<C>, run: Examined<C>, finding: Finding<C>) -> Failure<C>
+    fails FailsAlone {
+  last = script.injected[script.injected.size - 1]
+  was_made = script.made_last_call(run.outcome.trace())
+  is_stopped = finding.fault is :stopped(_)
+  fault: Fault = if was_made or is_stopped { finding.fault } else { :not_repeatable }
+  opening = run.openings.last_where(opening => opening.at <= last.at)
+    else fail FailsAlone { operation: "{script.outer}", fault }
+  lead_up = run.outcome.trace()[..opening.at] + [Event<C>.called(last.operation)]
+  calls = nested_calls(lead_up)
 
   // A run that kept yielding would fill the report with what came after the call.
-  trace = if finding.fault is :stopped(_) { lead_up } else { finding.trace[..] }
-  Failure { fault: finding.fault, calls: nested_calls(lead_up), trace, expected: finding.expected }
+  if is_stopped or not was_made {
+    return Failure { fault, calls, trace: lead_up, expected: [] }
+  }
+
+  Failure { fault, calls, trace: finding.trace, expected: finding.expected }
 }
 
 // Whether a run is one of the injections of the pair with these indexes.

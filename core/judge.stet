@@ -10,7 +10,8 @@
 part blame, differences, repeats
 
 import ./component {
-  Component, Event, Reply, acts_though_held_back, holds_back_cleanly, is_same_call,
+  Component, Event, Reply, acts_though_held_back, differ_only_by_nans, holds_back_cleanly,
+  holds_nan, is_same_call,
 }
 import ./contain { Canceled, Outcome, RunLimits, Stop, contain }
 import ./orderings { Orderings, find_ordering }
@@ -96,17 +97,26 @@ fn Judge.compare_with_policy(self, script: Script<C>, actual: Run<C>) -> Finding
 
   if ideal.turned_away { return Finding { fault: :not_allowed, trace: actual.trace } }
 
-  @compare_runs(script, actual, ideal) else @compare_with_orderings(ideal)
+  @compare_runs(script, actual, ideal, :differ) else @compare_with_orderings(ideal)
 }
 
-fn Judge.compare_runs(self, script: Script<C>, actual: Run<C>, expected: Run<C>) -> Finding<C>? {
-  if actual.trace != expected.trace { return mismatch(actual.trace, expected.trace) }
-  later = try @later_difference(actual.end_state, expected.end_state, hosts => {
+fn Judge.compare_runs(
+  self,
+  script: Script<C>,
+  actual: Run<C>,
+  expected: Run<C>,
+  nans: Nans,
+) -> Finding<C>? {
+  if not traces_agree(actual.trace, expected.trace, nans) {
+    return mismatch(actual.trace, expected.trace, nans)
+  }
+
+  later = try @later_difference(actual.end_state, expected.end_state, nans, hosts => {
     if actual.turned_away { repeats_of(script, actual, hosts) } else { [] }
   })
 
   Finding {
-    fault: if part_at_nans(later.actual, later.expected) {
+    fault: if part_at_nans(later.actual, later.expected, nans) {
       :not_repeatable
     } else {
       delayed_fault(actual.trace)
@@ -121,7 +131,7 @@ fn Judge.compare_with_orderings(self, run: Run<C>) -> Finding<C>? {
   var near_miss: Difference<C>? = none
   ordering = find_ordering(@start, run.calls, @orderings, @limits, end_state => {
     if end_state.observe() != view { return false }
-    near_miss = @later_difference(run.end_state, end_state, _ => [])
+    near_miss = @later_difference(run.end_state, end_state, :differ, _ => [])
     near_miss is none
   })
 
@@ -139,13 +149,14 @@ fn Judge.later_difference(
   self,
   actual_state: C,
   expected_state: C,
+  nans: Nans,
   repeats: fn([Host<C>]) -> List<Script<C>>,
 ) -> Difference<C>? {
   var hosts = List<Host<C>>()
   for operation in @follow_ups {
     (actual, expected) =
       @play_from_both(Script<C> { outer: operation }, actual_state, expected_state)
-    if not are_alike(actual, expected) { return difference_of(actual, expected) }
+    if not are_alike(actual, expected, nans: nans) { return difference_of(actual, expected, nans) }
 
     // One that's stopped never gets to the calls that it defers.
     if actual is :finished(run) and run.yields() > 0 {
@@ -155,7 +166,7 @@ fn Judge.later_difference(
 
   for script in repeats(hosts) {
     (actual, expected) = @play_from_both(script, actual_state, expected_state)
-    if not are_alike(actual, expected) { return difference_of(actual, expected) }
+    if not are_alike(actual, expected, nans: nans) { return difference_of(actual, expected, nans) }
   }
 
   none

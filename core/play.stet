@@ -34,6 +34,11 @@ pub fn Injected.is_due(self, opening: Opening) -> Bool {
 // run has no opening for one, neither that call nor any later one is made.
 pub data Script<C: Component> { outer: C.Operation, injected: List<Injected<C>> = [] }
 
+// Whether a run of this script got as far as its last injected call.
+pub fn Script.made_last_call(self, trace: [Event<C>]) -> Bool {
+  trace.count(event => event is :called(_)) > @injected.size
+}
+
 // Readies a script to be played again, given the openings of its first run. Its calls may then
 // yield more or less often, so that the same event number would be inside another call, or nowhere.
 pub fn Script.pinned_to(self, openings: [Opening]) -> Script<C> {
