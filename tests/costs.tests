@@ -1,7 +1,9 @@
 // How much work a check does, counted in calls into the component so that no machine's speed
 // matters.
 
-import reentry { Component, Options, Reply, SetupCounts, Treatment }
+import reentry { Component, FailsAlone, Fault, Options, Reply, Treatment }
+import sim
+import tasks
 
 port Work {
   add()
@@ -53,4 +55,80 @@ fn work_for(operations: Size, options: Options) -> Int {
 test "with nothing to inject, four times the operations take about four times the work" {
   options = Options { setup: 8, budget: 100 }
   expect work_for(40, options) <= 6 * work_for(10, options)
+}
+
+type Few = Int where 0 <= it <= 12
+type Length = Int where 0 <= it <= 8
+
+test "an operation that never yields is run twice from each state, and leads to no other work" (
+  operations: Few,
+  attempts: Few,
+  setup: Length,
+  budget: u8,
+  skips: Bool,
+) {
+  options = Options { setup, budget }
+  report = if skips {
+    reentry.check_skipping(Cache {}, puts(operations), puts(attempts), allow_all, options)
+  } else {
+    reentry.check(Cache {}, puts(operations), puts(attempts), allow_all, options)
+  }
+
+  // Only a cache that had eight different keys could yield, and this budget can't get there.
+  made = report.setups?.made else 0
+  states = 1 + made - (report.skipped_setups else 0)
+  expect Work.total() <= made + 2 * states * operations
+}
+
+type ProbeOp = arm | peek
+
+type Mishap = panics | waits | is_refused | is_deferred | answers_nan | shows_nan | spoils_a_peek
+
+type Probe { mishap: Mishap, yields: Bool = false, is_armed: Bool = false }
+
+Probe is Component {
+  fn run(edit self, operation: ProbeOp, yield: fn(edit Probe, Text)) -> Reply<F64> {
+    if operation == :peek {
+      return :done(if @is_armed { 0.0 / 0.0 } else { 0.0 })
+    }
+
+    if @yields { yield(edit self, "arming") }
+    @is_armed = true
+    match @mishap {
+      :panics => panic("the probe broke")
+      :waits => :done(if tasks.sleep(1h) is :woke { 0.0 } else { 1.0 })
+      :is_refused => :refused
+      :is_deferred => :deferred
+      :answers_nan => :done(0.0 / 0.0)
+      :shows_nan | :spoils_a_peek => :done(0.0)
+    }
+  }
+
+  fn observe(self) -> F64 {
+    if @is_armed and @mishap == :shows_nan { 0.0 / 0.0 } else { 0.0 }
+  }
+}
+
+fn allow_probes(_running: ProbeOp, _callback: Text, _attempt: ProbeOp) -> Treatment { :allow }
+
+fn fault_alone(probe: Probe) -> Fault? {
+  _ = reentry.check(probe, [:arm], [:peek], allow_probes) catch FailsAlone(alone) {
+    return alone.fault
+  }
+
+  none
+}
+
+test "it still fails the check if it goes wrong itself, but not for a NaN in a later call" {
+  (mishap, yields) = (each(Mishap.all), each(false, true))
+  if mishap == :panics { sim.allow_panics(1) }
+  fault: Fault? = match mishap {
+    :panics => :stopped(:panicked)
+    :waits => :stopped(:out_of_time)
+    :is_refused | :is_deferred => :not_allowed
+    :answers_nan | :shows_nan => :not_repeatable
+    :spoils_a_peek => if yields { :not_repeatable } else { none }
+  }
+
+  expect fault_alone(Probe { mishap, yields }) == fault
 }
