@@ -89,6 +89,9 @@
 - Of the pairs whose calls equal those that I look up, I get the one that prints as I asked, or else
   the first. The operation and the attempt are each chosen in that way.
 - An outer operation that replies `:refused` or `:deferred` with nothing injected fails the check.
+- An operation that never yields still fails the check if it goes wrong itself, but no later call is
+  made after it, so a NaN that only such a call shows doesn't. The time for such operations grows in
+  step with their number.
 - While a deferred call is carried out, the policy is asked about it as the running operation, and
   no longer about the one that it waited for.
 - An ordering doesn't match if one of its ordinary calls panics or outlasts `max_time`.

@@ -286,12 +286,14 @@ the fewest calls first, and check again.
 
 `check` itself fails with `FailsAlone` if an operation or a set-up's call goes wrong with nothing
 injected. If other calls came before it, the error is `FailsAfterSetup`, whose `setup` lists them.
-It fails with `Canceled` if its task is canceled.
+An operation that never yields is only checked by itself, and not by the calls that might follow it.
+The check fails with `Canceled` if its task is canceled.
 
 A million injections into the demo's emitter take 20 to 55 seconds, and under 40 MB. A million
 set-ups of four of its calls, with nothing to inject, take about 10 seconds and 100 MB. A
 million set-ups that each reach a new list of up to ten numbers take 5 seconds and 110 MB, or 240 MB
-if you ask to skip.
+if you ask to skip. Checking 40 operations that never yield from each of 9,000 states takes half a
+second, and that grows in step with their number.
 
 ## What's proved and what's tested
 

@@ -97,6 +97,10 @@ fn Judge.compare_with_policy(self, script: Script<C>, actual: Run<C>) -> Finding
 
   if ideal.turned_away { return Finding { fault: :not_allowed, trace: actual.trace } }
 
+  // Nothing can be nested in a call that never yields, so there's no damage for later calls to
+  // show.
+  if actual.yields() == 0 and actual.trace == ideal.trace { return none }
+
   @compare_runs(script, actual, ideal, :differ) else @compare_with_orderings(ideal)
 }
 

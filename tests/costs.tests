@@ -57,6 +57,14 @@ test "with nothing to inject, four times the operations take about four times th
   expect work_for(40, options) <= 6 * work_for(10, options)
 }
 
+test "40 operations are checked from each of 9,312 states" {
+  set_time_limit(120s)
+  report = reentry.check_skipping(Cache {}, puts(40), [:size], allow_all, Options { setup: 8 })
+  expect report.pairs().all(pair => pair.verdict() == :undecided) and report.tried() == 0
+  expect report.setups == reentry.SetupCounts { made: 10_000, left_over: 371_792 }
+  expect report.skipped_setups == 689 and Work.total() == 10_000 + 2 * 9312 * 40
+}
+
 type Few = Int where 0 <= it <= 12
 type Length = Int where 0 <= it <= 8
 

@@ -259,17 +259,14 @@ test "a call that's only listed for set-ups isn't in the table, or tried after a
 
 test "a call that fails by itself after others fails the check, in a set-up or as the operation" {
   (outer, setup) = each((StackOp.work, 2), (:pop, 1))
-
-  // A listed operation is also tried after the run from the starting state, twice in each
-  // comparison.
-  sim.allow_panics(if outer == :pop { 5 } else { 1 })
+  sim.allow_panics(1)
   expect check_stack(outer, setup) fails FailsAfterSetup(error)
     and "{error}" == "pop fails with no nested call after pop: it panicked"
 }
 
 test "after a skipped set-up, the error still has the calls that came before" {
   (outer, setup) = each((StackOp.work, 2), (:pop, 1))
-  sim.allow_panics(if outer == :pop { 5 } else { 1 })
+  sim.allow_panics(1)
   (allow, options) = (allow_all<StackOp>, Options { setup })
   expect reentry.check_skipping(Stack {}, [outer], [:size], allow, options, [
     :size,
