@@ -47,7 +47,8 @@
   longer than a run that was made. What lies behind them can't be counted.
 - A pair is an outer operation, and a call that's attempted at any depth inside it.
 - Deferred calls take effect in the order that they were made. A component that uses another order
-  is unsafe wherever the order shows, even with `:any_order`.
+  is unsafe wherever the order shows, even with `:any_order`. A call that a deferred call defers
+  joins the end of the same queue.
 - A deferred call waits for the outermost operation whose policy defers it, and no further.
 - In a run that already fails, a call is blamed if it's itself treated wrongly: refused or deferred
   against the policy or with the wrong effect, or let in against it. An allowed call that runs

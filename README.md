@@ -223,8 +223,12 @@ deferred call waits for the outermost running operation that defers it, and no f
 | Treatment | The component has to |
 |-|-|
 | `:allow` | Run the call. Every call's answer and callbacks, and the final state, must match a permitted ordering of ordinary calls. |
-| `:defer` | Reply `:deferred` with no visible effect, and carry the call out exactly once, after the steps of the operation that it waits for, and before that returns. Calls that wait for the same operation go in the order that they were made. The answer that it has then is ignored, since no caller gets it, but its callbacks and effects count. |
+| `:defer` | Reply `:deferred` with no visible effect, and carry the call out exactly once, after the steps of the operation that it waits for, and before that returns, in the order given below. The answer that it has then is ignored, since no caller gets it, but its callbacks and effects count. |
 | `:refuse` | Reply `:refused`, and go on as if the call had never been made. |
+
+Calls that wait for the same operation form a queue, and go in the order that they were made. A call
+that a deferred call defers joins the end of that queue, so the one that deferred it doesn't wait
+for it. If `a` defers `b` and `c`, and then `b` defers `d`, they take effect as `a, b, c, d`.
 
 **Options** are passed as in `reentry.Options { depth: 3 }`.
 
@@ -250,6 +254,11 @@ one, preferring calls that print as those you gave. Its `verdict()` is one of th
 | `:undecided` | Nothing failed, but the budget ran out. |
 | `:unreachable` | Nothing could be injected from any state, as when the outer operation never yields. |
 
+**Read the whole failure, and test the whole report.** The unsafe call may only reveal another's
+fault. If a deferred `set` takes effect early in a field that isn't observed, and an allowed `get`
+then answers it, `get` is unsafe and `set` is safe. So expect `report.is_safe()`, and not just one
+pair's verdict.
+
 `report.is_safe()` is true if some pair is safe, and none is unsafe or undecided. `report.tried()`
 counts the injections, and `report.left_over` counts those that were found and not tried, as
 `over_budget`, `over_depth` and `over_calls`. More may lie behind each of those. They're totals over
@@ -263,6 +272,11 @@ fails a Stet test unless that calls `sim.allow_panics`. An injection that fails 
 call too may be played several times, so it can be stopped more than once. That call isn't blamed
 for a difference that comes only from a NaN or from running out of time. To tell, values that hold a
 NaN are compared by how they print, and the runs are played again with three times `max_time`.
+
+**A run that ran out of time is still extended** at every callback that it reached, and each of
+those injections may take several times `max_time`. One operation that retries every 10 ms, with two
+attempts, took over 6 minutes by default. The remedy is to lower `max_time`, which cuts both the
+callbacks and the time for each. Or pass `calls: 1` until you've mended the loop.
 
 To find hidden damage, each listed call is made once more after every injection. Those runs can be
 stopped too, so a listed call that hangs by itself costs several times `max_time` for each
@@ -353,8 +367,8 @@ The proofs are for any component, with or without skipping. They all have these 
 - Proved: if a report is safe, something was tried, every run passed, and the budget turned nothing
   away.
 - Proved: a run can only have failed if one of its nested calls belongs to an unsafe pair.
-- Proved: `report.pair` finds a pair whose calls equal those asked for, if there is one, and no other
-  such pair has more of its calls print as was asked.
+- Proved: `report.pair` finds a pair whose calls equal those asked for, if there is one, and no
+  other such pair has more of its calls print as was asked.
 - Only tested: what a failure holds, which is its fault, its trace and its nested calls. So is that
   its last nested call is its pair's attempt, and that a NaN or running out of time gets no call
   blamed in a run that already fails.
