@@ -81,6 +81,7 @@
   operation.
 - If a call was deferred, and just one of the outer operation's callbacks made calls, there's a
   repeat at each other yield of those operations and attempts too, and of its own operation.
+- A NaN that only shows in a repeat at another yield or in another call isn't held against the pair.
 - An injection that fails, even by a panic, is still extended by further calls.
 - Once the budget turns away an injection into an operation, all of that operation's pairs that
   aren't unsafe are undecided.

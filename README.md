@@ -285,8 +285,8 @@ and 1 s at 20ms, with the same table. Damage that takes more than one further ca
 show is missed.
 
 An injection with a refused or deferred call is also repeated from the state that it left, inside
-each operation or attempt that yields there. That finds a queue that's never emptied. Repeats aren't
-counted as injections.
+each operation or attempt that yields there. That finds a queue that's never emptied. Repeats can be
+stopped too, and aren't counted as injections.
 - **If no listed operation can take the calls again, nothing can show.** A cache's `put(3)` only
   yields the first time, so list `put(4)` too.
 - If a call was deferred and they all came from one callback, they're repeated at every yield.

@@ -6,8 +6,8 @@ part of judge
 // they print.
 type Nans = differ | agree
 
-// The traces of two runs that should have been alike.
-type Difference<C: Component> { actual: List<Event<C>>, expected: List<Event<C>> }
+// The traces of two runs that should have been alike, and how they were compared.
+type Difference<C: Component> { actual: List<Event<C>>, expected: List<Event<C>>, nans: Nans }
 
 fn difference_of<C: Component>(
   actual: Outcome<C>,
@@ -15,7 +15,7 @@ fn difference_of<C: Component>(
   nans: Nans,
 ) -> Difference<C> {
   at = first_difference(actual.trace(), expected.trace(), nans)
-  Difference { actual: worth_showing(actual, at), expected: worth_showing(expected, at) }
+  Difference { actual: worth_showing(actual, at), expected: worth_showing(expected, at), nans }
 }
 
 // A run that kept yielding would fill the report, so a stopped one ends with event number `at`.

@@ -116,11 +116,11 @@ fn Judge.compare_runs(
   }
 
   later = try @later_difference(actual.end_state, expected.end_state, nans, hosts => {
-    if actual.turned_away { repeats_of(script, actual, hosts) } else { [] }
+    if actual.turned_away { repeats_of(script, actual, hosts, nans) } else { [] }
   })
 
   Finding {
-    fault: if part_at_nans(later.actual, later.expected, nans) {
+    fault: if part_at_nans(later.actual, later.expected, later.nans) {
       :not_repeatable
     } else {
       delayed_fault(actual.trace)
@@ -148,13 +148,13 @@ fn Judge.compare_with_orderings(self, run: Run<C>) -> Finding<C>? {
   }
 }
 
-// Makes each listed call from both states, and then plays each script that `repeats` gives.
+// Makes each listed call from both states, and then plays what `repeats` gives.
 fn Judge.later_difference(
   self,
   actual_state: C,
   expected_state: C,
   nans: Nans,
-  repeats: fn([Host<C>]) -> List<Script<C>>,
+  repeats: fn([Host<C>]) -> List<Repeat<C>>,
 ) -> Difference<C>? {
   var hosts = List<Host<C>>()
   for operation in @follow_ups {
@@ -168,9 +168,11 @@ fn Judge.later_difference(
     }
   }
 
-  for script in repeats(hosts) {
-    (actual, expected) = @play_from_both(script, actual_state, expected_state)
-    if not are_alike(actual, expected, nans: nans) { return difference_of(actual, expected, nans) }
+  for repeat in repeats(hosts) {
+    (actual, expected) = @play_from_both(repeat.script, actual_state, expected_state)
+    if not are_alike(actual, expected, nans: repeat.nans) {
+      return difference_of(actual, expected, repeat.nans)
+    }
   }
 
   none

@@ -6,9 +6,17 @@ part of judge
 // A listed call, and how often it yields as an ordinary call from the state after the injection.
 type Host<C: Component> { operation: C.Operation, yields: Size }
 
+// A repeat that has been moved may show a NaN that's another pair's doing, so NaNs agree in it.
+type Repeat<C: Component> { script: Script<C>, nans: Nans = :agree }
+
 // Takes a pinned script, and the run that it had.
-fn repeats_of<C: Component>(script: Script<C>, run: Run<C>, hosts: [Host<C>]) -> List<Script<C>> {
-  var repeats: List<Script<C>> = [script]
+fn repeats_of<C: Component>(
+  script: Script<C>,
+  run: Run<C>,
+  hosts: [Host<C>],
+  nans: Nans,
+) -> List<Repeat<C>> {
+  var repeats: List<Repeat<C>> = [Repeat { script, nans }]
   pins = script.injected.filter_map(call => call.pin).filter(pin => pin.depth == 1)
   first = pins.first()?.own_yields else return repeats
 
@@ -20,7 +28,9 @@ fn repeats_of<C: Component>(script: Script<C>, run: Run<C>, hosts: [Host<C>]) ->
     is_own = is_same_call(host.operation, script.outer)
     for number in 1..=host.yields {
       is_wanted = if number == first { not is_own } else { can_move }
-      if is_wanted { repeats.push(script.moved(host.operation, number - first)) }
+      if is_wanted {
+        repeats.push(Repeat { script: script.moved(host.operation, number - first) })
+      }
     }
   }
 

@@ -84,3 +84,35 @@ test "a NaN that only a set-up's call answers doesn't fail the check" {
     reentry.check(gauge, [:publish], [:publish], allow, Options { setup: 2 }, [:clear, :mean])
   expect report.is_safe() and report.setups?.made == 6
 }
+
+type DialOp = turn | spin | peek
+
+// A peek is deferred during a turn. During a spin it's allowed, and answers NaN.
+type Dial { running: DialOp? = none }
+
+Dial is Component {
+  fn run(edit self, operation: DialOp, yield: fn(edit Dial, Int)) -> Reply<F64> {
+    if @running is some(outer) {
+      return if outer == :turn { :deferred } else { :done(0.0 / 0.0) }
+    }
+
+    if operation != :peek {
+      @running = operation
+      yield(edit self, 0)
+      @running = none
+    }
+
+    :done(0.0)
+  }
+
+  fn observe(self) -> Int { 0 }
+}
+
+fn dial_policy(running: DialOp, _callback: Int, _attempt: DialOp) -> Treatment {
+  if running == :turn { :defer } else { :allow }
+}
+
+test "a NaN that a call shows inside one operation isn't held against it inside another" {
+  report = reentry.check(Dial {}, [:turn, :spin], [:peek], dial_policy)
+  expect report.pairs().map(pair => pair.failure?.fault) == [none, Fault.not_repeatable]
+}
