@@ -289,7 +289,7 @@ each operation or attempt that yields there. That finds a queue that's never emp
 stopped too, and aren't counted as injections.
 - **If no listed operation can take the calls again, nothing can show.** A cache's `put(3)` only
   yields the first time, so list `put(4)` too.
-- If a call was deferred and they all came from one callback, they're repeated at every yield.
+- If one callback made the calls, and one of them was deferred, they're repeated at every yield.
   Otherwise they're only repeated at the same yields, counting from the first.
 - So keep a deferring operation's yields few. With four attempts and `calls: 1`, one that yields 100
   times takes 0.3 s, and one that yields 1,000 times takes over 3 minutes.
@@ -367,8 +367,8 @@ The proofs are for any component, with or without skipping. They all have these 
 - Proved: if a report is safe, something was tried, every run passed, and the budget turned nothing
   away.
 - Proved: a run can only have failed if one of its nested calls belongs to an unsafe pair.
-- Proved: `report.pair` finds a pair whose calls equal those asked for, if there is one, and no
-  other such pair has more of its calls print as was asked.
+- Proved: `report.pair` finds a pair whose calls equal those asked for, if there is one, and one
+  whose calls also print the same, if there is one. Its choice among the rest is only tested.
 - Only tested: what a failure holds, which is its fault, its trace and its nested calls. So is that
   its last nested call is its pair's attempt, and that a NaN or running out of time gets no call
   blamed in a run that already fails.

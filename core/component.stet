@@ -30,6 +30,8 @@ pub trait Component: Copy + Owned {
 // Whether two calls count as one. Equal ones may still act differently, since == ignores the order
 // of a Map or a Set.
 pub fn is_same_call<T: Equal + Shown>(one: T, other: T) -> Bool {
+  claim result == (one == other and "{one}" == "{other}")
+
   one == other and print_alike(one, other)
 }
 

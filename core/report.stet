@@ -73,20 +73,21 @@ pub fn Report.pair(self, outer: C.Operation, attempt: C.Operation) -> Pair<C>? {
       and @rows.any(row => row.any(pair => identical(pair, found)))
   }
 
-  // No other pair with equal calls prints more as was asked.
-  claim if result is some(found) {
-    every row in @rows {
-      every pair in row {
-        if pair.outer == outer and pair.attempt == attempt {
-          pair.likeness(outer, attempt) <= found.likeness(outer, attempt)
-        }
-      }
-    }
+  // If a pair's calls also print as was asked, so do those of the one that's found.
+  claim if @rows.any(row => row.any(pair => pair.is_exactly(outer, attempt))) {
+    result is some(found) and found.is_exactly(outer, attempt)
   }
 
   @pairs()
     .filter(pair => pair.outer == outer and pair.attempt == attempt)
     .max_by(pair => pair.likeness(outer, attempt))
+}
+
+spec fn Pair.is_exactly(self, outer: C.Operation, attempt: C.Operation) -> Bool {
+  @outer == outer
+    and @attempt == attempt
+    and "{@outer}" == "{outer}"
+    and "{@attempt}" == "{attempt}"
 }
 
 // Counts how many of a pair's two calls print as these do.
