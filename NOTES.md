@@ -1,14 +1,5 @@
 # Notes
 
-## Open questions
-- Rule 10: should calls that came from several of an operation's callbacks be repeated at every
-  combination of another's yields? They're only repeated at the same yields, since the combinations
-  grow exponentially with `calls`. So a fault is missed if it takes calls from several callbacks,
-  and only shows at other yields.
-- Is rule 10 worth its cost for an operation that defers calls at hundreds of yields? Any yield may
-  be the one that shows a fault, so each is tried, and README.md has the times. Trying only some
-  would take a new option.
-
 ## Rules that must always hold
 1. Every injection that I can reach within my depth, calls and budget is tried, and none is tried
    twice from my starting state or after the same set-up.
@@ -25,7 +16,9 @@
    a second deferred call that's lost is reported.
 9. Nothing is injected deeper than my depth, or with more calls than I gave.
 10. A deferred call is reported if it takes effect again when the same calls are next deferred,
-    inside any operation that I listed, however many calls its injection has.
+    inside any operation that I listed, however many calls its injection has. If those calls came
+    from several of the outer operation's callbacks, that only holds when they're next deferred at
+    the same yields, counting from the first.
 11. Unless the budget runs out, a pair is unsafe exactly when a check without set-ups calls it so,
     begun by hand from my starting state or from some set-up's. That includes the set-ups that
     skipping leaves unmade, so long as any key that I give tells my states apart.
@@ -41,70 +34,42 @@
     effects still count.
 
 ## Other rules
-- `calls` is a limit, beside the spec's depth and budget, since a callback can make any number of
-  calls in turn.
-- The left-over counts are of the injections that were found and not tried, which are those one call
-  longer than a run that was made. What lies behind them can't be counted.
-- A pair is an outer operation, and a call that's attempted at any depth inside it.
-- Deferred calls take effect in the order that they were made. A component that uses another order
-  is unsafe wherever the order shows, even with `:any_order`. A call that a deferred call defers
-  joins the end of the same queue.
-- A deferred call waits for the outermost operation whose policy defers it, and no further.
-- In a run that already fails, a call is blamed if it's itself treated wrongly: refused or deferred
-  against the policy or with the wrong effect, or let in against it. An allowed call that runs
-  isn't, even if its run matches no ordering or it panics. A deferred call that's lost is blamed,
-  whatever jammed its queue.
-- In such a run, a difference that comes only from a NaN or from running out of time is no reason to
-  blame a call. Two values that hold a NaN count as the same there if they print the same. A
-  difference between two runs has to show again with three times `max_time`, so a call that should
-  be refused and never replies is still blamed.
-- If an injection fails before it gets to its last call, though it passed without that call, the
-  pair is still unsafe, and the call is shown at the last opportunity before it was due. If there
-  was none, the check fails, as the operation went wrong with nothing injected.
-- Once an earlier call has visibly broken the policy, a later one is only held to its own reply. If
+- **Pairs.** A pair is an outer operation, and a call that's attempted at any depth inside it. When
+  I look one up among equal calls, the operation and the attempt are each the one that prints as I
+  asked, or else the first.
+- **Left over.** The injections that are found are those one call longer than a run that was made,
+  even one that failed or panicked. One that's ruled out in several ways is counted once: by depth,
+  then calls, then budget.
+- **The end of the budget.** Once it turns away an injection into an operation, all of that
+  operation's pairs that aren't unsafe are undecided. A set-up that takes the last of it still has
+  its outer operations run alone, and the injections that they lead on to are left over.
+- **Deferred calls.** A component that carries them out in another order is unsafe wherever the
+  order shows, even with `:any_order`. While one is carried out, the policy is asked about it as the
+  running operation, and no longer about the one that it waited for.
+- **Orderings.** One doesn't match if any of its ordinary calls panics or outlasts `max_time`.
+- **Later calls.** Each has to behave as it would have after the matching ordinary calls. If it's
+  stopped both times, its callbacks and states until then have to match, or if both ran out of time,
+  those that both reached.
+- **Repeats.** A repeat has to go as it would have if the injection had kept the policy. It's made
+  in the injection's own operation, and in each listed call that yields and finishes as an ordinary
+  call from the state that was left. Each call is made at the same yield of the call that it was
+  inside, unless the whole repeat was moved to another yield. If that call returns without getting
+  there, it's made just afterward, or left out if that was the outer operation.
+- **NaNs.** A call that makes a passing run show a NaN is unsafe, with the fault `:not_repeatable`.
+  A NaN doesn't count if it only shows in a repeat at another yield or in another call, in the
+  results of a set-up's call, or in a call after an operation that never yields.
+- **Blame in a run that already fails.** A call is blamed there if it's itself treated wrongly:
+  refused or deferred against the policy or with the wrong effect, or let in against it. That
+  includes a deferred call that's lost, whatever jammed its queue, and a call that should be refused
+  and never replies. An allowed call that runs isn't blamed, even if its run matches no ordering or
+  it panics.
+- **Blame once the policy has visibly been broken.** A later call is only held to its own reply. If
   that's `:deferred`, it may wait for any operation that it's inside, if the component would let it
   in once that has returned.
-- A NaN doesn't equal another, so a call that makes a passing run show one is unsafe, with the fault
-  `:not_repeatable`.
-- A callback counts as an effect, so a call mustn't yield as it's being refused or deferred.
-- After each injection, every listed operation is tried once more as an ordinary call, and has to
-  behave as it would have after the matching ordinary calls. If it's stopped both times, its
-  callbacks and states until then have to match, or if both ran out of time, those that both
-  reached.
-- An injection with a refused or deferred call is also made a second time, from the state that it
-  left, however many calls it has. That has to go as it would have if the first had kept the policy.
-  It isn't counted as tried.
-- From that state, it's also repeated inside each other operation or attempt that yields and
-  finishes as an ordinary call there.
-- In a repeat, each call is made at the same yield of the call that it was inside. If that call
-  returns without getting there, it's made just afterward, or left out if that was the outer
-  operation.
-- If a call was deferred, and just one of the outer operation's callbacks made calls, there's a
-  repeat at each other yield of those operations and attempts too, and of its own operation.
-- A NaN that only shows in a repeat at another yield or in another call isn't held against the pair.
-- An injection that fails, even by a panic, is still extended by further calls.
-- Once the budget turns away an injection into an operation, all of that operation's pairs that
-  aren't unsafe are undecided.
-- An injection that's ruled out in several ways is counted once: by depth, then calls, then budget.
-- In any of my lists, two calls count as one only if they're equal and also print the same. States,
-  answers and callbacks are compared by equality, so a Map's or a Set's order alone doesn't count.
-- Of the pairs whose calls equal those that I look up, I get the one that prints as I asked, or else
-  the first. The operation and the attempt are each chosen in that way.
-- An outer operation that replies `:refused` or `:deferred` with nothing injected fails the check.
-- An operation that never yields still fails the check if it goes wrong itself, but no later call is
-  made after it, so a NaN that only such a call shows doesn't. The time for such operations grows in
-  step with their number.
-- While a deferred call is carried out, the policy is asked about it as the running operation, and
-  no longer about the one that it waited for.
-- An ordering doesn't match if one of its ordinary calls panics or outlasts `max_time`.
-- A set-up that takes the last of the budget still has its state checked. Its outer operations are
-  run alone, and the injections that they lead on to are left over.
-- Unless I ask to skip, set-ups that reach the same state are each made and checked.
-- For skipping, a state is the whole component, and not just what `observe` shows. `==` isn't enough
-  to compare two, since it ignores the order of a Map or a Set, which callbacks can show.
-- A set-up that reaches nothing new still fails the check if its own call goes wrong.
-- The count of set-ups that reached nothing new is printed with commas, as the count made is.
-- A set-up's call only has to finish and reply `:done`. Its results aren't compared with anything,
-  so a NaN in them doesn't fail the check.
-- `FailsAlone` and `FailsAfterSetup` stay two errors. A report or the options may gain a field in
-  any release, so a pattern for one should end with `..`.
+- **A last call that's never reached.** If an injection fails before it gets to its last call,
+  though it passed without that call, the pair is still unsafe, and the call is shown at the last
+  opportunity before it was due. If there was none, the check fails, as the operation went wrong
+  with nothing injected.
+- **A set-up's call** only has to finish and reply `:done`. If it doesn't, the check fails, even if
+  that set-up would have reached nothing new.
+- **Printing.** The count of set-ups that reached nothing new has commas, as the count made does.

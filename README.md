@@ -223,8 +223,8 @@ deferred call waits for the outermost running operation that defers it, and no f
 | Treatment | The component has to |
 |-|-|
 | `:allow` | Run the call. Every call's answer and callbacks, and the final state, must match a permitted ordering of ordinary calls. |
-| `:defer` | Reply `:deferred` with no visible effect, and carry the call out exactly once, after the steps of the operation that it waits for, and before that returns, in the order given below. The answer that it has then is ignored, since no caller gets it, but its callbacks and effects count. |
-| `:refuse` | Reply `:refused`, and go on as if the call had never been made. |
+| `:defer` | Reply `:deferred` without yielding or any other visible effect, and carry the call out exactly once, after the steps of the operation that it waits for, and before that returns, in the order given below. The answer that it has then is ignored, since no caller gets it, but its callbacks and effects count. |
+| `:refuse` | Reply `:refused` without yielding, and go on as if the call had never been made. |
 
 Calls that wait for the same operation form a queue, and go in the order that they were made. A call
 that a deferred call defers joins the end of that queue, so the one that deferred it doesn't wait
@@ -265,7 +265,8 @@ counts the injections, and `report.left_over` counts those that were found and n
 the states that were checked. If `setup` is above 0, `report.setups` has how many set-ups were
 `made`, and how many were `left_over`: not made, within `setup`, and one call longer than the empty
 one or than one that was made and not skipped. If you also asked to skip, `report.skipped_setups`
-has how many of those made reached nothing new, and otherwise it's none.
+has how many of those made reached nothing new, and otherwise it's none. A report or the options may
+gain a field in any release, so a pattern for one should end with `..`.
 
 A nested call that makes a passing run panic or hang is unsafe. Such a stop is also logged, and
 fails a Stet test unless that calls `sim.allow_panics`. An injection that fails without its last
@@ -299,7 +300,8 @@ lost, repeated or reordered, a later call in that run may be blamed wrongly. Men
 the fewest calls first, and check again.
 
 `check` itself fails with `FailsAlone` if an operation or a set-up's call goes wrong with nothing
-injected. If other calls came before it, the error is `FailsAfterSetup`, whose `setup` lists them.
+injected, as when it panics or replies `:refused` or `:deferred`.
+If other calls came before it, the error is `FailsAfterSetup`, whose `setup` lists them.
 An operation that never yields is only checked by itself, and not by the calls that might follow it.
 The check fails with `Canceled` if its task is canceled.
 
