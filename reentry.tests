@@ -1,13 +1,12 @@
 import sim
 import ./core/buses { Bus, Op, Style, treat_changes }
+import ./tests/helpers { verdicts }
 
 const attempts: List<Op> = [:count, :subscribe(3), :unsubscribe(1), :emit]
 
 fn check_emit(style: Style, treatment: Treatment, options: Options = Options {}) -> Report<Bus> {
   check(Bus { style }, [:emit], attempts, treat_changes(_, _, _, treatment), options)
 }
-
-fn verdicts(result: Report<Bus>) -> List<Verdict> { result.pairs().map(pair => pair.verdict()) }
 
 fn failure(result: Report<Bus>, attempt: Op) -> Failure<Bus> {
   result.pair(:emit, attempt)?.failure else panic("the pair isn't unsafe")

@@ -1,6 +1,7 @@
 // How many calls an injection may have, and the faults that take more than one to show.
 
 import reentry { Component, LeftOver, Options, Reply, Report, Treatment, Verdict }
+import ./helpers { allow_all, defer_all }
 
 type Op = notify | add(Int)
 
@@ -34,8 +35,6 @@ Counter is Component {
 
   fn observe(self) -> Int { @total }
 }
-
-fn defer_all(_running: Op, _callback: Text, _attempt: Op) -> Treatment { :defer }
 
 fn check(counter: Counter, options: Options) -> Report<Counter> {
   reentry.check(counter, [:notify], [:add(1)], defer_all, options)
@@ -100,8 +99,6 @@ Echo is Component {
 
   fn observe(self) -> Int { 0 }
 }
-
-fn allow_all(_running: Op, _callback: Text, _attempt: Op) -> Treatment { :allow }
 
 test "at depth 1, the second call comes after the first and not inside it" {
   report = reentry.check(Echo {}, [:notify], [:notify], allow_all, Options { depth: 1 })

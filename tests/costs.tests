@@ -4,6 +4,7 @@
 import reentry { Component, FailsAlone, Fault, Options, Reply, Treatment }
 import sim
 import tasks
+import ./helpers { allow_all }
 
 port Work {
   add()
@@ -42,7 +43,6 @@ Cache is Component {
   fn observe(self) -> List<Int> { @keys }
 }
 
-fn allow_all(_running: Op, _callback: Text, _attempt: Op) -> Treatment { :allow }
 fn puts(count: Size) -> List<Op> { List.filled_by(count, key => Op.put(key)) }
 
 fn work_for(operations: Size, options: Options) -> Int {
@@ -117,10 +117,8 @@ Probe is Component {
   }
 }
 
-fn allow_probes(_running: ProbeOp, _callback: Text, _attempt: ProbeOp) -> Treatment { :allow }
-
 fn fault_alone(probe: Probe) -> Fault? {
-  _ = reentry.check(probe, [:arm], [:peek], allow_probes) catch FailsAlone(alone) {
+  _ = reentry.check(probe, [:arm], [:peek], allow_all) catch FailsAlone(alone) {
     return alone.fault
   }
 

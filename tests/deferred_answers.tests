@@ -1,6 +1,7 @@
 // A deferred call's caller only gets `:deferred`, so what the call answers later doesn't count.
 
 import reentry { Component, LeftOver, Reply, Treatment }
+import ./helpers { verdicts }
 
 type Op = add(Int) | reset | flush
 
@@ -41,7 +42,7 @@ fn policy(running: Op, _callback: Text, attempt: Op) -> Treatment {
 
 test "a deferred call may answer what no ordinary call would" {
   report = reentry.check(Meter {}, [:flush], [:add(1), :reset], policy)
-  expect report.pairs().map(pair => pair.verdict()) == [:safe, :safe]
+  expect verdicts(report) == [:safe, :safe]
   expect report.tried() == 8 and report.left_over == LeftOver { over_calls: 22 }
 }
 

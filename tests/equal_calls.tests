@@ -1,6 +1,7 @@
 // Two calls may be equal and still do different things, since == ignores the order of a Set.
 
 import reentry { Component, LeftOver, Options, Reply, Report, Treatment }
+import ./helpers { allow_all }
 
 type Op = on_all(Set<Int>) | off(Int) | emit
 
@@ -26,7 +27,6 @@ Emitter is Component {
   fn observe(self) -> List<Int> { @listeners }
 }
 
-fn allow_all(_running: Op, _listener: Int, _attempt: Op) -> Treatment { :allow }
 fn on_all(members: [Int]) -> Op { :on_all(Set.of(members)) }
 fn printed(calls: [Op]) -> List<Text> { calls.map(call => "{call}") }
 
@@ -105,12 +105,11 @@ Party is Component {
   fn observe(self) -> List<Int> { @seated }
 }
 
-fn welcome_all(_running: Invitation, _callback: Int, _attempt: Invitation) -> Treatment { :allow }
 fn calls_of(wishes: [Wish]) -> List<Invitation> { wishes.map(wish => wish.call()) }
 fn once_each(wishes: [Wish]) -> List<Wish> { Set.of(wishes).keys() }
 
 fn check_party(operations: [Wish], attempts: [Wish]) -> Report<Party> {
-  reentry.check(Party {}, calls_of(operations), calls_of(attempts), welcome_all)
+  reentry.check(Party {}, calls_of(operations), calls_of(attempts), allow_all)
 }
 
 test "each different operation has a pair with each different attempt" (
@@ -130,9 +129,9 @@ test "each different call is used in set-ups" (
 ) {
   options = Options { setup: 1, depth: 0 }
   report = if listed is some(wishes) {
-    reentry.check(Party {}, [], [], welcome_all, options, calls_of(wishes))
+    reentry.check(Party {}, [], [], allow_all, options, calls_of(wishes))
   } else {
-    reentry.check(Party {}, calls_of(operations), calls_of(attempts), welcome_all, options)
+    reentry.check(Party {}, calls_of(operations), calls_of(attempts), allow_all, options)
   }
 
   expect report.setups?.made == once_each(listed else operations + attempts).size

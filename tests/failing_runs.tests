@@ -3,6 +3,7 @@
 import reentry { Component, FailsAlone, Options, Reply, Report, Treatment }
 import sim
 import tasks
+import ./helpers { verdicts }
 
 type LinkOp = send | close | configure
 
@@ -41,7 +42,7 @@ test "a refused call isn't blamed when another makes the operation run out of ti
   set_time_limit(120s)
   options = Options { max_time: 100ms }
   report = reentry.check(Link {}, [:send], [:close, :configure], link_policy, options)
-  expect report.pairs().map(pair => pair.verdict()) == [:unsafe, :safe]
+  expect verdicts(report) == [:unsafe, :safe]
   expect_attempts_are_marked(report)
 }
 

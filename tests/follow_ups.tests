@@ -3,6 +3,7 @@
 
 import reentry { Component, Failure, Options, Reply, Treatment }
 import sim
+import ./helpers { treat_all }
 
 type Op = ring | press
 
@@ -43,13 +44,9 @@ fn Bell.press(edit self) -> Reply<Int> {
   :done(0)
 }
 
-fn treat_all(_running: Op, _tone: Text, _attempt: Op, treatment: Treatment) -> Treatment {
-  treatment
-}
-
 fn failure(flaw: Flaw, treatment: Treatment = :allow) -> Failure<Bell>? {
   sim.allow_panics(9)
-  policy = treat_all(_, _, _, treatment)
+  policy = treat_all<Op, Text>(_, _, _, treatment)
   reentry.check(Bell { flaw }, [:ring], [:press], policy, Options { depth: 1 }).pairs()[0].failure
 }
 

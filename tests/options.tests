@@ -2,6 +2,7 @@
 
 import reentry { Component, Fault, Options, Reply, Treatment }
 import sim
+import ./helpers { allow_all }
 
 type Op = work | poke | inspect
 
@@ -38,8 +39,6 @@ fn Mill.work(edit self, yield: fn(edit Mill, Int)) {
   for _ in 0..@steps_if_poked { @is_working = not @is_working }
   @is_working = false
 }
-
-fn allow_all(_running: Op, _callback: Int, _attempt: Op) -> Treatment { :allow }
 
 fn poke_fault(mill: Mill, operations: [Op], attempts: [Op], options: Options) -> Fault? {
   reentry.check(mill, operations, attempts, allow_all, options).pair(:work, :poke)?.failure?.fault

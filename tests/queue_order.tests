@@ -1,6 +1,7 @@
 // A call that a deferred call defers joins the end of the same queue.
 
 import reentry { Component, Options, Reply, Treatment }
+import ./helpers { defer_all }
 
 type Op = a | b | c
 
@@ -31,8 +32,6 @@ Runner is Component {
 
   fn observe(self) -> List<Op> { @ran }
 }
-
-fn defer_all(_running: Op, _callback: Int, _attempt: Op) -> Treatment { :defer }
 
 test "a call that a deferred call defers goes after those that were already waiting" {
   has_own_queues = each(false, true)

@@ -5,6 +5,7 @@ import reentry {
   SetupCounts, Treatment, Verdict,
 }
 import sim
+import ./helpers { allow_all, defer_all }
 
 type CacheOp = put(Int) | size
 
@@ -25,10 +26,8 @@ Cache is Component {
   fn observe(self) -> List<Int> { @keys }
 }
 
-fn allow_all<Op>(_running: Op, _callback: Int, _attempt: Op) -> Treatment { :allow }
-
 fn check_put(options: Options, cache: Cache = Cache {}) -> Report<Cache> {
-  reentry.check(cache, [:put(3)], [:size], allow_all<CacheOp>, options, [:put(1), :put(2)])
+  reentry.check(cache, [:put(3)], [:size], allow_all, options, [:put(1), :put(2)])
 }
 
 // The only pair's verdict, the set-ups that were made and left over, and the same for injections.
@@ -57,7 +56,7 @@ test "a fault that takes two calls to set up is unreachable with one, and found 
 
 test "with no list, set-ups use the operations and the attempts, and each pair has its own" {
   puts: List<CacheOp> = [:put(1), :put(2), :put(3)]
-  report = reentry.check(Cache {}, puts, [:size], allow_all<CacheOp>, Options { setup: 2 })
+  report = reentry.check(Cache {}, puts, [:size], allow_all, Options { setup: 2 })
   expect report.pairs().filter_map(pair => pair.failure?.setup)
     == [[:put(2), :put(3)], [:put(1), :put(3)], [:put(1), :put(2)]]
   expect report.setups == SetupCounts { made: 20, left_over: 0 }
@@ -65,11 +64,12 @@ test "with no list, set-ups use the operations and the attempts, and each pair h
 }
 
 test "a call that's listed twice counts once, and an empty list gives no set-ups" {
-  (allow, options) = (allow_all<CacheOp>, Options { setup: 2 })
-  twice = reentry.check(Cache {}, [:put(3)], [:size], allow, options, [:put(1), :put(2), :put(1)])
+  options = Options { setup: 2 }
+  twice =
+    reentry.check(Cache {}, [:put(3)], [:size], allow_all, options, [:put(1), :put(2), :put(1)])
   expect twice == check_put(options)
 
-  empty = reentry.check(Cache {}, [:put(3)], [:size], allow, options, [])
+  empty = reentry.check(Cache {}, [:put(3)], [:size], allow_all, options, [])
   expect summary(empty) == (:unreachable, (0, 0), 0, LeftOver {})
 }
 
@@ -96,14 +96,13 @@ test "a pair isn't safe until the last set-up has been made" {
 
 test "the budget ends a check that has far too many set-ups" {
   options = Options { setup: 50 }
-  report =
-    reentry.check(Cache {}, [:size], [:size], allow_all<CacheOp>, options, [:put(1), :put(2)])
+  report = reentry.check(Cache {}, [:size], [:size], allow_all, options, [:put(1), :put(2)])
   expect summary(report) == (:undecided, (10_000, 10_002), 0, LeftOver {})
 }
 
 test "a set-up may be as long as the budget" {
   options = Options { setup: 1_000_000 }
-  report = reentry.check(Cache {}, [:size], [:size], allow_all<CacheOp>, options)
+  report = reentry.check(Cache {}, [:size], [:size], allow_all, options)
   expect summary(report) == (:undecided, (10_000, 1), 0, LeftOver {})
 }
 
@@ -134,7 +133,7 @@ test "a failure from the starting state prints no set-up, and setup: 0 prints no
 }
 
 fn skip_put(options: Options, cache: Cache = Cache {}) -> Report<Cache> {
-  reentry.check_skipping(cache, [:put(3)], [:size], allow_all<CacheOp>, options, [:put(1), :put(2)])
+  reentry.check_skipping(cache, [:put(3)], [:size], allow_all, options, [:put(1), :put(2)])
 }
 
 test "skipping finds the same fault, and counts the set-ups that reached nothing new" {
@@ -179,8 +178,7 @@ test "a set-up that reaches nothing new costs 1, and those that begin with it ar
 
 test "a set-up that leaves the starting state reaches nothing new" {
   options = Options { setup: 50 }
-  report =
-    reentry.check_skipping(Cache {}, [:put(3)], [:size], allow_all<CacheOp>, options, [:size])
+  report = reentry.check_skipping(Cache {}, [:put(3)], [:size], allow_all, options, [:size])
   expect summary(report) == (:unreachable, (1, 0), 0, LeftOver {})
   expect "{report}".ends_with(
     "\nMade 1 set-up, of which 1 reached nothing new. Left over: 0 past the budget."
@@ -214,8 +212,6 @@ Counter is Component {
   fn observe(self) -> Int { @total }
 }
 
-fn defer_all(_running: CounterOp, _callback: Int, _attempt: CounterOp) -> Treatment { :defer }
-
 test "a deferred call that's only lost after a set-up is reported" {
   expect reentry.check(Counter {}, [:notify], [:add(1)], defer_all, Options { calls: 1 }).is_safe()
 
@@ -247,7 +243,7 @@ Stack is Component {
 }
 
 fn check_stack(outer: StackOp, setup: Size, stack: Stack = Stack {}) -> Report<Stack> {
-  reentry.check(stack, [outer], [:size], allow_all<StackOp>, Options { setup }, [:pop])
+  reentry.check(stack, [outer], [:size], allow_all, Options { setup }, [:pop])
 }
 
 // A `pop` after any injection would panic, and fail this test.
@@ -267,8 +263,8 @@ test "a call that fails by itself after others fails the check, in a set-up or a
 test "after a skipped set-up, the error still has the calls that came before" {
   (outer, setup) = each((StackOp.work, 2), (:pop, 1))
   sim.allow_panics(1)
-  (allow, options) = (allow_all<StackOp>, Options { setup })
-  expect reentry.check_skipping(Stack {}, [outer], [:size], allow, options, [
+  options = Options { setup }
+  expect reentry.check_skipping(Stack {}, [outer], [:size], allow_all, options, [
     :size,
     :pop,
   ]) fails FailsAfterSetup(error)

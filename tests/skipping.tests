@@ -2,12 +2,7 @@
 
 import bytes { Bytes }
 import reentry { Component, LeftOver, Options, Reply, Report, SetupCounts, Treatment, Verdict }
-
-fn allow_all<Op>(_running: Op, _callback: Int, _attempt: Op) -> Treatment { :allow }
-
-fn verdicts<C: Component>(report: Report<C>) -> List<Verdict> {
-  report.pairs().map(pair => pair.verdict())
-}
+import ./helpers { allow_all, verdicts }
 
 type EmitterOp = on(Int) | off(Int) | emit
 
@@ -37,8 +32,9 @@ const emitter_calls: List<EmitterOp> = [:on(1), :on(2), :on(3), :off(1), :off(2)
 
 test "an emitter's 16 states are each checked once, within the default budget" {
   (setup, made) = each((3, 60), (4, 96), (50, 96))
-  (allow, options) = (allow_all<EmitterOp>, Options { setup })
-  report = reentry.check_skipping(Emitter {}, [:emit], emitter_calls, allow, options, emitter_calls)
+  options = Options { setup }
+  report =
+    reentry.check_skipping(Emitter {}, [:emit], emitter_calls, allow_all, options, emitter_calls)
   expect verdicts(report) == [:safe, :safe, :safe, :unsafe, :unsafe, :safe]
   expect report.pairs().filter_map(pair => pair.failure?.setup)
     == [[:on(1), :on(2)], [:on(2), :on(1)]]
@@ -62,7 +58,7 @@ Counter is Component {
 }
 
 fn check_counter(setup: Size, calls: [CounterOp]) -> Report<Counter> {
-  reentry.check_skipping(Counter {}, [:get], [:get], allow_all<CounterOp>, Options { setup }, calls)
+  reentry.check_skipping(Counter {}, [:get], [:get], allow_all, Options { setup }, calls)
 }
 
 test "different calls may reach the same state" {
@@ -106,8 +102,8 @@ Lamp is Component {
 }
 
 test "a state is new even if it's observed as an earlier one was" {
-  (allow, options) = (allow_all<LampOp>, Options { setup: 50 })
-  report = reentry.check_skipping(Lamp {}, [:flash], [:look], allow, options, [:look, :arm])
+  options = Options { setup: 50 }
+  report = reentry.check_skipping(Lamp {}, [:flash], [:look], allow_all, options, [:look, :arm])
   expect report.pairs()[0].failure?.setup == [:arm]
   expect report.setups?.made == 4 and report.skipped_setups == 3
 }
@@ -143,8 +139,11 @@ fn club_bytes(club: Club) -> List<u8> { bytes.encode(club) }
 fn club_fields(club: Club) -> (List<Int>, u64) { (club.listeners.keys(), club.balance.bits()) }
 
 fn check_club<K: Key + Owned>(club: Club, take key_of: fn(Club) -> K) -> Report<Club> {
-  (allow, options) = (allow_all<ClubOp>, Options { setup: 50 })
-  reentry.check_skipping_by(club, [:meet], [:audit], allow, key_of, options, [:join(1), :join(2)])
+  options = Options { setup: 50 }
+  reentry.check_skipping_by(club, [:meet], [:audit], allow_all, key_of, options, [
+    :join(1),
+    :join(2),
+  ])
 }
 
 test "a key of my own tells apart two Sets that are equal but for their order" {

@@ -1,6 +1,7 @@
 // A deferred call that stays in its queue may only take effect again inside another operation.
 
 import reentry { Component, LeftOver, Reply, Report, Treatment }
+import ./helpers { defer_all, verdicts }
 
 type CacheOp = put(Int) | charge(Int)
 
@@ -43,8 +44,6 @@ fn Cache.put(edit self, key: Int, yield: fn(edit Cache, Int)) {
   if @empties_its_queue { @queue.clear() }
 }
 
-fn defer_all(_running: CacheOp, _evicted: Int, _attempt: CacheOp) -> Treatment { :defer }
-
 fn check_cache(operations: [CacheOp], empties_its_queue: Bool) -> Report<Cache> {
   reentry.check(Cache { empties_its_queue }, operations, [:charge(1)], defer_all)
 }
@@ -52,7 +51,7 @@ fn check_cache(operations: [CacheOp], empties_its_queue: Bool) -> Report<Cache> 
 test "a deferred call that takes effect again inside another operation is reported" {
   report = check_cache([:put(3), :put(4)], empties_its_queue: false)
   expect report.tried() == 4 and report.left_over == LeftOver { over_calls: 2 }
-  expect report.pairs().map(pair => pair.verdict()) == [:unsafe, :unsafe]
+  expect verdicts(report) == [:unsafe, :unsafe]
   for found in report.pairs().filter_map(pair => pair.failure) {
     expect found.fault == :bad_deferral and found.calls.size == 1
     expect found.trace.last() is some(:returned(_, (_, 3)))
@@ -62,7 +61,7 @@ test "a deferred call that takes effect again inside another operation is report
 
 test "a cache that empties its queue is safe, with the same counts" {
   report = check_cache([:put(3), :put(4)], empties_its_queue: true)
-  expect report.pairs().map(pair => pair.verdict()) == [:safe, :safe]
+  expect verdicts(report) == [:safe, :safe]
   expect report.tried() == 4 and report.left_over == LeftOver { over_calls: 2 }
 }
 

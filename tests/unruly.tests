@@ -2,6 +2,7 @@
 
 import reentry { Component, FailsAlone, Fault, Options, Reply, Treatment }
 import sim
+import ./helpers { allow_all, treat_all }
 
 type Op = work | poke
 
@@ -45,10 +46,6 @@ fn Worker.poke(edit self) -> Reply<Bool> {
   :done(false)
 }
 
-fn treat_all(_running: Op, _callback: Text, _attempt: Op, treatment: Treatment) -> Treatment {
-  treatment
-}
-
 fn fault(flaw: Flaw, treatment: Treatment = :allow) -> Fault? {
   options = Options { depth: 1, calls: 1, max_yields: 5 }
   report = reentry.check(Worker { flaw }, [:work], [:poke], treat_all(_, _, _, treatment), options)
@@ -72,8 +69,8 @@ test "a deferred call that's dropped is unsafe, even if making it would panic" {
 
 test "a call that panics at once is the end of its failure's trace" {
   sim.allow_panics(1)
-  allow = treat_all(_, _, _, :allow)
-  report = reentry.check(Worker { flaw: :panics }, [:work], [:poke], allow, Options { depth: 1 })
+  report =
+    reentry.check(Worker { flaw: :panics }, [:work], [:poke], allow_all, Options { depth: 1 })
   failure = report.pairs()[0].failure else panic("the pair isn't unsafe")
   expect failure.trace == [:called(:work), :yielded("progress", 0.0), :called(:poke)]
   expect failure.calls.map(call => call.operation) == [:poke]
@@ -84,11 +81,12 @@ test "a view that never equals itself fails the check" {
 }
 
 test "a fault three calls deep is found at depth 3, and counted as left over at depth 2" {
-  (worker, allow) = (Worker { flaw: :breaks_at_depth_three }, treat_all(_, _, _, :allow))
-  shallow = reentry.check(worker, [:work], [:work, :poke], allow, Options { depth: 2, calls: 3 })
+  worker = Worker { flaw: :breaks_at_depth_three }
+  shallow =
+    reentry.check(worker, [:work], [:work, :poke], allow_all, Options { depth: 2, calls: 3 })
   expect shallow.is_safe() and shallow.left_over.over_depth > 0
 
-  deep = reentry.check(worker, [:work], [:work, :poke], allow, Options { depth: 3 })
+  deep = reentry.check(worker, [:work], [:work, :poke], allow_all, Options { depth: 3 })
   failure = deep.pair(:work, :poke)?.failure else panic("the pair isn't unsafe")
   expect failure.calls.map(call => (Int(call.depth), call.operation))
     == [(1, :work), (2, :work), (3, :poke)]
@@ -109,7 +107,7 @@ Dice is Component {
 }
 
 test "a component that isn't repeatable is unsafe, and doesn't crash the check" {
-  policy = treat_all(_, _, _, each(Treatment.all))
+  policy = treat_all<Op, Text>(_, _, _, each(Treatment.all))
   for _ in 0..200 {
     expect not reentry.check(Dice {}, [:work], [:work, :poke], policy, Options { depth: 3 })
       .is_safe()

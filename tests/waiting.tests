@@ -3,6 +3,7 @@
 import reentry { Canceled, Component, Fault, Options, Reply, Stop, Treatment }
 import sim
 import tasks
+import ./helpers { allow_all }
 
 type Op = work | poke
 
@@ -37,8 +38,6 @@ fn Vault.wait_for_lock(self) {
     :pauses => _ = tasks.sleep(900ms)
   }
 }
-
-fn allow_all(_running: Op, _callback: Int, _attempt: Op) -> Treatment { :allow }
 
 fn poke_fault(wait: Wait, max_time: Duration = 1s) -> Fault? {
   options = Options { depth: 1, calls: 1, max_time }
