@@ -1,6 +1,6 @@
 // A call that's refused or deferred has to be treated properly even in a run that already fails.
 
-import reentry { Component, Fault, Options, Reply, Treatment, Verdict }
+import reentry { Component, Fault, Options, Reply, Treatment }
 import sim
 
 type Op = open | peek | lock

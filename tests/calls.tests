@@ -1,40 +1,8 @@
 // How many calls an injection may have, and the faults that take more than one to show.
 
-import reentry { Component, LeftOver, Options, Reply, Report, Treatment, Verdict }
+import reentry { Component, LeftOver, Options, Reply, Report, Verdict }
+import ./components { Counter, CounterOp }
 import ./helpers { allow_all, defer_all }
-
-type Op = notify | add(Int)
-
-// It defers an `add` during `notify`. If it has a `room`, it keeps only that many, the latest.
-type Counter {
-  room: Size? = none,
-  total: Int = 0,
-  is_notifying: Bool = false,
-  pending: List<Int> = [],
-}
-
-Counter is Component {
-  fn run(edit self, operation: Op, yield: fn(edit Counter, Text)) -> Reply<Int> {
-    match operation {
-      :notify => {
-        @is_notifying = true
-        yield(edit self, "listener")
-        @is_notifying = false
-        @total += replace(edit @pending, []).sum()
-      }
-      :add(amount) if @is_notifying => {
-        @pending.push(amount)
-        if @room is some(room) and @pending.size > room { _ = @pending.remove(0) }
-        return :deferred
-      }
-      :add(amount) => @total += amount
-    }
-
-    :done(0)
-  }
-
-  fn observe(self) -> Int { @total }
-}
 
 fn check(counter: Counter, options: Options) -> Report<Counter> {
   reentry.check(counter, [:notify], [:add(1)], defer_all, options)
@@ -92,7 +60,7 @@ test "a budget that leaves out the second call leaves the pair undecided" {
 type Echo {}
 
 Echo is Component {
-  fn run(edit self, _operation: Op, yield: fn(edit Echo, Text)) -> Reply<Int> {
+  fn run(edit self, _operation: CounterOp, yield: fn(edit Echo, Text)) -> Reply<Int> {
     yield(edit self, "listener")
     :done(0)
   }

@@ -1,9 +1,10 @@
 // How much work a check does, counted in calls into the component so that no machine's speed
 // matters.
 
-import reentry { Component, FailsAlone, Fault, Options, Reply, Treatment }
+import reentry { Component, FailsAlone, Fault, Options, Reply }
 import sim
 import tasks
+import ./components { Cache, CacheOp }
 import ./helpers { allow_all }
 
 port Work {
@@ -20,34 +21,23 @@ WorkCounter is Work {
 
 with Work = WorkCounter {}
 
-type Op = put(Int) | size
+// Counts each call into a cache that has room for eight keys.
+type MeteredCache { cache: Cache = Cache { room: 8 } }
 
-// The README's cache, with more room.
-type Cache { room: Int = 8, keys: List<Int> = [] }
-
-Cache is Component {
-  fn run(edit self, operation: Op, yield: fn(edit Cache, Text)) -> Reply<Int> {
+MeteredCache is Component {
+  fn run(edit self, operation: CacheOp, _yield: fn(edit MeteredCache, Int)) -> Reply<Int> {
     Work.add()
-    if operation is :put(key) and not @keys.has(key) {
-      if @keys.size == @room {
-        oldest = @keys.remove(0)
-        yield(edit self, "evicted {oldest}")
-      }
-
-      @keys.push(key)
-    }
-
-    :done(@keys.size)
+    @cache.run(operation, (edit _, _) => panic("no check here gets as far as an eviction"))
   }
 
-  fn observe(self) -> List<Int> { @keys }
+  fn observe(self) -> List<Int> { @cache.observe() }
 }
 
-fn puts(count: Size) -> List<Op> { List.filled_by(count, key => Op.put(key)) }
+fn puts(count: Size) -> List<CacheOp> { List.filled_by(count, key => CacheOp.put(key)) }
 
 fn work_for(operations: Size, options: Options) -> Int {
   before = Work.total()
-  report = reentry.check_skipping(Cache {}, puts(operations), [:size], allow_all, options)
+  report = reentry.check_skipping(MeteredCache {}, puts(operations), [:size], allow_all, options)
   expect report.tried() == 0
   Work.total() - before
 }
@@ -59,7 +49,8 @@ test "with nothing to inject, four times the operations take about four times th
 
 test "40 operations are checked from each of 9,312 states" {
   set_time_limit(120s)
-  report = reentry.check_skipping(Cache {}, puts(40), [:size], allow_all, Options { setup: 8 })
+  report =
+    reentry.check_skipping(MeteredCache {}, puts(40), [:size], allow_all, Options { setup: 8 })
   expect report.pairs().all(pair => pair.verdict() == :undecided) and report.tried() == 0
   expect report.setups == reentry.SetupCounts { made: 10_000, left_over: 371_792 }
   expect report.skipped_setups == 689 and Work.total() == 10_000 + 2 * 9312 * 40
@@ -77,9 +68,9 @@ test "an operation that never yields is run twice from each state, and leads to 
 ) {
   options = Options { setup, budget }
   report = if skips {
-    reentry.check_skipping(Cache {}, puts(operations), puts(attempts), allow_all, options)
+    reentry.check_skipping(MeteredCache {}, puts(operations), puts(attempts), allow_all, options)
   } else {
-    reentry.check(Cache {}, puts(operations), puts(attempts), allow_all, options)
+    reentry.check(MeteredCache {}, puts(operations), puts(attempts), allow_all, options)
   }
 
   // Only a cache that had eight different keys could yield, and this budget can't get there.

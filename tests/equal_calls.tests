@@ -1,36 +1,13 @@
 // Two calls may be equal and still do different things, since == ignores the order of a Set.
 
-import reentry { Component, LeftOver, Options, Reply, Report, Treatment }
+import reentry { Component, LeftOver, Options, Reply, Report }
+import ./components { Emitter, EmitterOp }
 import ./helpers { allow_all }
 
-type Op = on_all(Set<Int>) | off(Int) | emit
+fn on_all(members: [Int]) -> EmitterOp { :on_all(Set.of(members)) }
+fn printed(calls: [EmitterOp]) -> List<Text> { calls.map(call => "{call}") }
 
-type Emitter { listeners: List<Int> = [] }
-
-Emitter is Component {
-  fn run(edit self, operation: Op, yield: fn(edit Emitter, Int)) -> Reply<Int> {
-    match operation {
-      :on_all(members) => for member in members { @listeners.push_unique(member) }
-      :off(listener) => @listeners.retain(other => other != listener)
-      :emit => {
-        var at = 0
-        while at < @listeners.size {
-          yield(edit self, @listeners[at])
-          at += 1
-        }
-      }
-    }
-
-    :done(0)
-  }
-
-  fn observe(self) -> List<Int> { @listeners }
-}
-
-fn on_all(members: [Int]) -> Op { :on_all(Set.of(members)) }
-fn printed(calls: [Op]) -> List<Text> { calls.map(call => "{call}") }
-
-fn check_off(setup_calls: [Op], skips: Bool) -> Report<Emitter> {
+fn check_off(setup_calls: [EmitterOp], skips: Bool) -> Report<Emitter> {
   options = Options { setup: 1 }
   if skips {
     reentry.check_skipping(Emitter {}, [:emit], [:off(2)], allow_all, options, setup_calls)
@@ -40,7 +17,7 @@ fn check_off(setup_calls: [Op], skips: Bool) -> Report<Emitter> {
 }
 
 test "two set-up calls that are equal but print differently are both made" {
-  calls: List<Op> = [on_all([1, 2]), on_all([2, 1])]
+  calls: List<EmitterOp> = [on_all([1, 2]), on_all([2, 1])]
   report = check_off(each(calls, calls.reversed()), skips: each(false, true))
   expect report.setups?.made == 2
   expect report.pairs()[0].failure.map(found => printed(found.setup)) == printed([on_all([2, 1])])
@@ -53,7 +30,7 @@ test "two set-up calls that also print the same count as one" {
 }
 
 test "two attempts that are equal but print differently each have a pair" {
-  attempts: List<Op> = [on_all([1, 2]), on_all([2, 1])]
+  attempts: List<EmitterOp> = [on_all([1, 2]), on_all([2, 1])]
   report = reentry.check(Emitter { listeners: [7] }, [:emit], attempts, allow_all)
   expect printed(report.pairs().map(pair => pair.attempt)) == printed(attempts)
   expect report.pairs().all(pair => pair.verdict() == :safe)

@@ -1,7 +1,7 @@
 // Holding a call back may leave something behind that no ordinary call shows, and that does its
 // harm the next time a call is held back.
 
-import reentry { Component, Failure, Options, Reply, Treatment }
+import reentry { Component, Failure, Reply, Treatment }
 
 type Op = notify | add
 

@@ -1,6 +1,6 @@
 // Checks that what's passed to `check` reaches the runs that it makes.
 
-import reentry { Component, Fault, Options, Reply, Treatment }
+import reentry { Component, Fault, Options, Reply }
 import sim
 import ./helpers { allow_all }
 

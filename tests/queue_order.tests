@@ -1,6 +1,6 @@
 // A call that a deferred call defers joins the end of the same queue.
 
-import reentry { Component, Options, Reply, Treatment }
+import reentry { Component, Options, Reply }
 import ./helpers { defer_all }
 
 type Op = a | b | c

@@ -2,29 +2,11 @@
 
 import reentry {
   Component, FailsAfterSetup, FailsAlone, Failure, LeftOver, Options, Orderings, Reply, Report,
-  SetupCounts, Treatment, Verdict,
+  SetupCounts, Verdict,
 }
 import sim
+import ./components { Cache, CacheOp, Counter }
 import ./helpers { allow_all, defer_all }
-
-type CacheOp = put(Int) | size
-
-// It holds two keys, and only yields as it evicts one. Unless it's mended, it's then a key short.
-type Cache { is_mended: Bool = false, keys: List<Int> = [] }
-
-Cache is Component {
-  fn run(edit self, operation: CacheOp, yield: fn(edit Cache, Int)) -> Reply<Int> {
-    :put(key) = operation else return :done(@keys.size)
-    if @keys.has(key) { return :done(0) }
-    evicted: Int? = if @keys.size == 2 { @keys.remove(0) } else { none }
-    if @is_mended { @keys.push(key) }
-    if evicted is some(oldest) { yield(edit self, oldest) }
-    if not @is_mended { @keys.push(key) }
-    :done(0)
-  }
-
-  fn observe(self) -> List<Int> { @keys }
-}
 
 fn check_put(options: Options, cache: Cache = Cache {}) -> Report<Cache> {
   reentry.check(cache, [:put(3)], [:size], allow_all, options, [:put(1), :put(2)])
@@ -185,38 +167,11 @@ test "a set-up that leaves the starting state reaches nothing new" {
   )
 }
 
-type CounterOp = notify | add(Int)
-
-// It defers an `add` during `notify`, and loses it unless the total is 0.
-type Counter { total: Int = 0, is_notifying: Bool = false, pending: Int = 0 }
-
-Counter is Component {
-  fn run(edit self, operation: CounterOp, yield: fn(edit Counter, Int)) -> Reply<Int> {
-    match operation {
-      :notify => {
-        @is_notifying = true
-        yield(edit self, 0)
-        @is_notifying = false
-        @total += replace(edit @pending, 0)
-      }
-      :add(amount) if @is_notifying => {
-        if @total == 0 { @pending += amount }
-        return :deferred
-      }
-      :add(amount) => @total += amount
-    }
-
-    :done(0)
-  }
-
-  fn observe(self) -> Int { @total }
-}
-
 test "a deferred call that's only lost after a set-up is reported" {
-  expect reentry.check(Counter {}, [:notify], [:add(1)], defer_all, Options { calls: 1 }).is_safe()
+  counter = Counter { only_queues_at_zero: true }
+  expect reentry.check(counter, [:notify], [:add(1)], defer_all, Options { calls: 1 }).is_safe()
 
-  report =
-    reentry.check(Counter {}, [:notify], [:add(1)], defer_all, Options { calls: 1, setup: 1 })
+  report = reentry.check(counter, [:notify], [:add(1)], defer_all, Options { calls: 1, setup: 1 })
   expect summary(report) == (:unsafe, (2, 0), 3, LeftOver { over_calls: 3 })
   found = failure(report)
   expect found.fault == :bad_deferral and found.calls.size == 1 and found.setup == [:add(1)]

@@ -1,32 +1,9 @@
 // Which states count as the same, when a check skips the set-ups that reach nothing new.
 
 import bytes { Bytes }
-import reentry { Component, LeftOver, Options, Reply, Report, SetupCounts, Treatment, Verdict }
+import reentry { Component, LeftOver, Options, Reply, Report, SetupCounts }
+import ./components { Emitter, EmitterOp }
 import ./helpers { allow_all, verdicts }
-
-type EmitterOp = on(Int) | off(Int) | emit
-
-type Emitter { listeners: List<Int> = [] }
-
-Emitter is Component {
-  fn run(edit self, operation: EmitterOp, yield: fn(edit Emitter, Int)) -> Reply<Int> {
-    match operation {
-      :on(listener) => @listeners.push_unique(listener)
-      :off(listener) => @listeners.retain(other => other != listener)
-      :emit => {
-        var at = 0
-        while at < @listeners.size {
-          yield(edit self, @listeners[at])
-          at += 1
-        }
-      }
-    }
-
-    :done(0)
-  }
-
-  fn observe(self) -> List<Int> { @listeners }
-}
 
 const emitter_calls: List<EmitterOp> = [:on(1), :on(2), :on(3), :off(1), :off(2), :emit]
 
@@ -44,12 +21,12 @@ test "an emitter's 16 states are each checked once, within the default budget" {
   expect report.left_over == LeftOver { over_depth: 1278, over_calls: 31_788 }
 }
 
-type CounterOp = add(Int) | get
+type AdderOp = add(Int) | get
 
-type Counter { total: Int = 0 }
+type Adder { total: Int = 0 }
 
-Counter is Component {
-  fn run(edit self, operation: CounterOp, _yield: fn(edit Counter, Int)) -> Reply<Int> {
+Adder is Component {
+  fn run(edit self, operation: AdderOp, _yield: fn(edit Adder, Int)) -> Reply<Int> {
     if operation is :add(amount) { @total += amount }
     :done(@total)
   }
@@ -57,18 +34,18 @@ Counter is Component {
   fn observe(self) -> Int { @total }
 }
 
-fn check_counter(setup: Size, calls: [CounterOp]) -> Report<Counter> {
-  reentry.check_skipping(Counter {}, [:get], [:get], allow_all, Options { setup }, calls)
+fn check_adder(setup: Size, calls: [AdderOp]) -> Report<Adder> {
+  reentry.check_skipping(Adder {}, [:get], [:get], allow_all, Options { setup }, calls)
 }
 
 test "different calls may reach the same state" {
-  report = check_counter(3, [:add(1), :add(2)])
+  report = check_adder(3, [:add(1), :add(2)])
   expect verdicts(report) == [:unreachable]
   expect report.setups == SetupCounts { made: 10, left_over: 0 } and report.skipped_setups == 4
 }
 
 test "the budget ends a check whose states are all new" {
-  report = check_counter(1_000_000, [:add(1)])
+  report = check_adder(1_000_000, [:add(1)])
   expect verdicts(report) == [:undecided]
   expect "{report}".ends_with(
     "\nMade 10,000 set-ups, of which 0 reached nothing new. Left over: 1 past the budget."
@@ -76,7 +53,7 @@ test "the budget ends a check whose states are all new" {
 }
 
 test "a large count is printed with commas" {
-  expect "{check_counter(1000, [:get, :add(1)])}".ends_with(
+  expect "{check_adder(1000, [:get, :add(1)])}".ends_with(
     "\nMade 2,000 set-ups, of which 1,000 reached nothing new. Left over: 0 past the budget."
   )
 }

@@ -1,6 +1,6 @@
 // A nested call may wait for a lock that the operation it's inside is holding, which uses no CPU.
 
-import reentry { Canceled, Component, Fault, Options, Reply, Stop, Treatment }
+import reentry { Canceled, Component, Fault, Options, Reply, Stop }
 import sim
 import tasks
 import ./helpers { allow_all }
