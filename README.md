@@ -403,7 +403,7 @@ The proofs are for any component, with or without skipping. They all have these 
 These would panic on a bug in the package.
 
 **The tests** compare the counts, the verdicts and the sizes of the failures with a slow model that
-tries every permutation (tests/model.tests). Its components are generated, and either keep a
+tries every permutation (tests/generated/model.tests). Its components are generated, and either keep a
 generated policy or break a refusal or a deferral in one of eight ways. With set-ups, reports are
 also compared with checks begun by hand from each state, on any budget, with and without skipping.
 Hand-written components cover 15 sound and faulty event buses, mistreated calls in runs that already
