@@ -82,3 +82,35 @@ pub Counter is Component {
 
   fn observe(self) -> Int { @total }
 }
+
+pub type TallyOp = work | bump | stuck
+
+// What becomes of a `bump` during `work`.
+pub type NestedBump = is_let_in | is_refused | is_forgotten | panics
+
+// `work` yields once, `bump` adds 1, and `stuck` is always refused.
+pub data Tally { nested_bump: NestedBump = :is_let_in, count: Int = 0, is_working: Bool = false }
+
+pub Tally is Component {
+  fn run(edit self, operation: TallyOp, yield: fn(edit Tally, Text)) -> Reply<Int> {
+    match operation {
+      :work => {
+        @is_working = true
+        yield(edit self, "working")
+        @is_working = false
+      }
+      :bump if @is_working => match @nested_bump {
+        :is_let_in => @count += 1
+        :is_refused => return :refused
+        :is_forgotten => return :deferred
+        :panics => panic("the tally is busy")
+      }
+      :bump => @count += 1
+      :stuck => return :refused
+    }
+
+    :done(0)
+  }
+
+  fn observe(self) -> Int { @count }
+}

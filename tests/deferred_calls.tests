@@ -1,5 +1,5 @@
 // How deferred calls are carried out. What one answers then doesn't count, since its caller only
-// got `:deferred`, and a call that it defers joins the end of the same queue.
+// got `:deferred`. A call that it defers joins the end of the same queue, and none may be early.
 
 import reentry { Component, LeftOver, Options, Reply, Treatment }
 import ./helpers { defer_all, verdicts }
@@ -92,4 +92,46 @@ test "a call that a deferred call defers goes after those that were already wait
     expect found.trace.last() == :returned(:done(0), [:a, :b, :c, :b])
     expect found.expected.last() == :returned(:done(0), [:a, :b, :b, :c])
   }
+}
+
+type RegisterOp = work | set(Int) | get
+
+// A `set` during `work` takes effect at once, in a field that isn't observed.
+type Register { hidden: Int = 0, is_working: Bool = false }
+
+Register is Component {
+  fn run(edit self, operation: RegisterOp, yield: fn(edit Register, Int)) -> Reply<Int> {
+    match operation {
+      :work => {
+        @is_working = true
+        yield(edit self, 0)
+        @is_working = false
+      }
+      :set(value) => {
+        @hidden = value
+        if @is_working { return :deferred }
+      }
+      :get => return :done(@hidden)
+    }
+
+    :done(0)
+  }
+
+  fn observe(self) -> Int { 0 }
+}
+
+fn register_policy(_running: RegisterOp, _callback: Int, attempt: RegisterOp) -> Treatment {
+  if attempt is :set(_) { :defer } else { :allow }
+}
+
+test "if a deferred call is early but out of sight, the call that reveals it is the unsafe one" {
+  report = reentry.check(Register {}, [:work], [:set(1), :get], register_policy)
+  expect verdicts(report) == [:safe, :unsafe] and not report.is_safe()
+  expect report.tried() == 6 and report.left_over == LeftOver { over_calls: 8 }
+
+  found = report.pair(:work, :get)?.failure else panic("the pair isn't unsafe")
+  expect found.fault == :bad_deferral
+  expect found.calls.map(call => call.operation) == [:set(1), :get]
+  expect found.trace[4..6] == [:called(:get), :returned(:done(1), 0)]
+  expect found.expected[4..6] == [:called(:get), :returned(:done(0), 0)]
 }

@@ -3,7 +3,7 @@
 
 import reentry { Component, Failure, Options, Reply, Treatment }
 import sim
-import ./helpers { treat_all }
+import ./helpers { treat_all, verdicts }
 
 type BellOp = ring | press
 
@@ -162,4 +162,46 @@ test "a call is safe only if a later one has the same callbacks, however that on
   // How far a call gets before its time is up varies, so only what both reached can count.
   is_alike = if ending == :spins { if_poked.items != [2] } else { if_poked.items == [1] }
   expect (poke_failure(treatment, usual, if_poked) is none) == is_alike
+}
+
+type RackOp = work | touch(Int) | oldest
+
+// A touch moves its key to the end of the Map, even when it's then refused.
+type Rack { entries: Map<Int, Int> = Map.of_pairs([(1, 0), (2, 0)]), is_working: Bool = false }
+
+Rack is Component {
+  fn run(edit self, operation: RackOp, yield: fn(edit Rack, Int)) -> Reply<Int> {
+    match operation {
+      :work => {
+        @is_working = true
+        yield(edit self, 0)
+        @is_working = false
+      }
+      :touch(key) => {
+        @entries.retain((other, _) => other != key)
+        @entries[key] = 0
+        if @is_working { return :refused }
+      }
+      :oldest => return :done(@entries.keys()[0])
+    }
+
+    :done(0)
+  }
+
+  fn observe(self) -> Map<Int, Int> { @entries }
+}
+
+fn rack_policy(_running: RackOp, _callback: Int, attempt: RackOp) -> Treatment {
+  if attempt is :touch(_) { :refuse } else { :allow }
+}
+
+test "a refused call that only reorders a Map is safe, unless a later call shows the order" {
+  expect verdicts(reentry.check(Rack {}, [:work], [:touch(1)], rack_policy)) == [:safe]
+
+  report = reentry.check(Rack {}, [:work], [:touch(1), :oldest], rack_policy)
+  expect verdicts(report) == [:unsafe, :safe]
+  found = report.pairs()[0].failure else panic("the pair isn't unsafe")
+  expect found.fault == :bad_refusal
+  expect found.trace[5..] is [:called(:oldest), :returned(:done(2), _)]
+  expect found.expected[5..] is [:called(:oldest), :returned(:done(1), _)]
 }

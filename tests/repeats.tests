@@ -6,7 +6,7 @@ import reentry { Component, Failure, LeftOver, Options, Reply, Report, Treatment
 import sim
 import ./helpers { defer_all, verdicts }
 
-type TallyOp = notify | add
+type NotifierOp = notify | add
 
 type Residue =
   | nothing
@@ -18,7 +18,7 @@ type Residue =
   | a_debt
 
 // `notify` yields 0 and then 1, and holds a call back during just one of those.
-type Tally {
+type Notifier {
   treatment: Treatment,
   leaves: Residue,
   guarded_listener: Int = 0,
@@ -29,8 +29,8 @@ type Tally {
   left: Residue = :nothing,
 }
 
-Tally is Component {
-  fn run(edit self, operation: TallyOp, yield: fn(edit Tally, Int)) -> Reply<Int> {
+Notifier is Component {
+  fn run(edit self, operation: NotifierOp, yield: fn(edit Notifier, Int)) -> Reply<Int> {
     if operation == :add { return @add() }
     for listener in 0..2 {
       @is_guarded = listener == @guarded_listener
@@ -50,7 +50,7 @@ Tally is Component {
   fn observe(self) -> Int { @total }
 }
 
-fn Tally.add(edit self) -> Reply<Int> {
+fn Notifier.add(edit self) -> Reply<Int> {
   if not @is_guarded or @left == :an_open_guard {
     @total += 1
     return :done(0)
@@ -63,17 +63,22 @@ fn Tally.add(edit self) -> Reply<Int> {
   :deferred
 }
 
-fn tally_policy(_running: TallyOp, listener: Int, _attempt: TallyOp, tally: Tally) -> Treatment {
-  if listener == tally.guarded_listener { tally.treatment } else { :allow }
+fn notifier_policy(
+  _running: NotifierOp,
+  listener: Int,
+  _attempt: NotifierOp,
+  notifier: Notifier,
+) -> Treatment {
+  if listener == notifier.guarded_listener { notifier.treatment } else { :allow }
 }
 
-fn tally_failure(tally: Tally) -> Failure<Tally>? {
-  reentry.check(tally, [:notify], [:add], tally_policy(_, _, _, tally)).pairs()[0].failure
+fn notifier_failure(notifier: Notifier) -> Failure<Notifier>? {
+  reentry.check(notifier, [:notify], [:add], notifier_policy(_, _, _, notifier)).pairs()[0].failure
 }
 
 test "a deferred call that's made again along with the next one is reported" {
-  found =
-    tally_failure(Tally { treatment: :defer, leaves: :its_queue }) else panic("the pair is safe")
+  found = notifier_failure(Notifier { treatment: :defer, leaves: :its_queue })
+    else panic("the pair is safe")
   expect found.fault == :bad_deferral
   expect found.trace.last() == :returned(:done(0), 3)
   expect found.expected.last() == :returned(:done(0), 2)
@@ -81,7 +86,7 @@ test "a deferred call that's made again along with the next one is reported" {
 
 test "a refusal or a deferral is safe only if it leaves nothing for the next nested call" {
   (treatment, leaves) = (each(Treatment.defer, :refuse), each(Residue.all))
-  found = tally_failure(Tally { treatment, leaves, guarded_listener: each(0, 1) })
+  found = notifier_failure(Notifier { treatment, leaves, guarded_listener: each(0, 1) })
   if leaves == :nothing or (leaves == :its_queue and treatment == :refuse) {
     expect found is none
   } else {
@@ -455,4 +460,62 @@ test "a refused call is reported if it takes effect at the same yield of another
   at = each(0..4)
   report = shop_lingering_at(at, each(1, 2), at, :refuse).check()
   expect report.pair(:job(0), :bill)?.failure?.fault == :bad_refusal
+}
+
+type LedgerOp = first | second | bill
+
+// `first` and `second` each yield twice, but only the first time, and defer any bill. If it
+// `overcharges`, one that's billed by both callbacks adds the bills of each earlier one that was.
+type Ledger {
+  overcharges: Bool,
+  total: Int = 0,
+  done: List<LedgerOp> = [],
+  is_busy: Bool = false,
+  due: Int = 0,
+  kept: Int = 0,
+}
+
+Ledger is Component {
+  fn run(edit self, operation: LedgerOp, yield: fn(edit Ledger, Int)) -> Reply<Int> {
+    match operation {
+      :bill if @is_busy => {
+        @due += 1
+        return :deferred
+      }
+      :bill => @total += 1
+      :first | :second => if not @done.has(operation) { @post(operation, yield) }
+    }
+
+    :done(0)
+  }
+
+  fn observe(self) -> Int { @total }
+}
+
+fn Ledger.post(edit self, operation: LedgerOp, yield: fn(edit Ledger, Int)) {
+  @done.push(operation)
+  @is_busy = true
+  yield(edit self, 1)
+  from_first_callback = @due
+  yield(edit self, 2)
+  @is_busy = false
+  bills = replace(edit @due, 0)
+  @total += bills
+  if @overcharges and 0 < from_first_callback < bills {
+    @total += @kept
+    @kept += bills
+  }
+}
+
+test "calls from several callbacks are repeated at the same yields of another operation" {
+  overcharges = each(true, false)
+  report = reentry.check(Ledger { overcharges }, [:first, :second], [:bill], defer_all)
+  expect report.tried() == 10 and report.left_over == LeftOver { over_calls: 8 }
+  expect verdicts(report) == if overcharges { [:unsafe, :unsafe] } else { [:safe, :safe] }
+  for found in report.pairs().filter_map(pair => pair.failure) {
+    expect found.fault == :bad_deferral
+    expect found.calls.map(call => call.callback) == [1, 2]
+    expect found.trace.last() == :returned(:done(0), 6)
+    expect found.expected.last() == :returned(:done(0), 4)
+  }
 }

@@ -1,8 +1,8 @@
 // Which states count as the same, when a check skips the set-ups that reach nothing new.
 
 import bytes { Bytes }
-import reentry { Component, LeftOver, Options, Reply, Report, SetupCounts }
-import ./components { Emitter, EmitterOp }
+import reentry { Component, FailsAlone, LeftOver, Options, Reply, Report, SetupCounts }
+import ./components { Emitter, EmitterOp, Tally }
 import ./helpers { allow_all, verdicts }
 
 const emitter_calls: List<EmitterOp> = [:on(1), :on(2), :on(3), :off(1), :off(2), :emit]
@@ -56,6 +56,15 @@ test "a large count is printed with commas" {
   expect "{check_adder(1000, [:get, :add(1)])}".ends_with(
     "\nMade 2,000 set-ups, of which 1,000 reached nothing new. Left over: 0 past the budget."
   )
+}
+
+test "a set-up whose call goes wrong fails the check, though it would reach nothing new" {
+  options = Options { setup: 1 }
+  expect reentry.check_skipping(Tally {}, [:work], [:bump], allow_all, options, [
+    :stuck,
+  ]) fails FailsAlone(error)
+    and "{error}"
+      == "stuck fails with no nested call: a call that should have run was refused or deferred"
 }
 
 type LampOp = arm | flash | look
