@@ -30,7 +30,7 @@ pub fn Judge.blame(self, script: Script<C>, run: Examined<C>, fails_without_it: 
     return found_by_reply(fault, run.outcome, at)
   }
 
-  found = try @judge_last_call(script, run.outcome, run.openings)
+  found = try @judge_last_call(script, run.outcome, run.opportunities)
   if @shows_with_more_time(script, found) { found } else { none }
 }
 
@@ -38,8 +38,8 @@ pub fn Judge.blame(self, script: Script<C>, run: Examined<C>, fails_without_it: 
 // begin just before the limit and take nearly as long itself, so twice as much is barely enough.
 fn Judge.shows_with_more_time(self, script: Script<C>, found: Finding<C>) -> Bool {
   patient = Judge { ..self, limits: RunLimits { ..@limits, time: @limits.time * 3 } }
-  (outcome, openings) = contain(@start, script, none, patient.limits)
-  again = patient.judge_last_call(script, outcome, openings) else return false
+  (outcome, opportunities) = contain(@start, script, none, patient.limits)
+  again = patient.judge_last_call(script, outcome, opportunities) else return false
   end = first_difference(found.trace, found.expected, :agree) + 1
   traces_agree(found.trace.first_items(end), again.trace.first_items(end), :agree)
     and traces_agree(found.expected.first_items(end), again.expected.first_items(end), :agree)
@@ -66,10 +66,10 @@ fn Judge.judge_last_call(
   self,
   unpinned: Script<C>,
   outcome: Outcome<C>,
-  openings: [Opening],
+  opportunities: [Opportunity],
 ) -> Finding<C>? {
   if not unpinned.made_last_call(outcome.trace()) { return none }
-  script = unpinned.pinned_to(openings)
+  script = unpinned.pinned_to(opportunities)
   at = script.injected[script.injected.size - 1].at
   reply = return_of(outcome.trace(), at).map(((_, own_reply, _)) => own_reply)
   if @due_ruling(script, outcome.trace(), at) is some(ruling) {
@@ -83,9 +83,10 @@ fn Judge.judge_last_call(
   if reply is not some(:deferred) { return none }
 
   // It may wait for any operation that it's inside. If none fits, the outermost's run is shown.
-  opening = openings.first_where(opening => opening.at == at) else panic("a call has an opening")
+  opportunity = opportunities.first_where(opportunity => opportunity.at == at)
+    else panic("a call has an opportunity")
   var finding: Finding<C>? = none
-  for level in reverse 0..opening.depth {
+  for level in reverse 0..opportunity.depth {
     finding = try @compare_held_back(script, outcome, :defer(level))
   }
 
@@ -95,11 +96,11 @@ fn Judge.judge_last_call(
 // Returns the policy's ruling on the call that's event number `at`. There's none if the trace has
 // parted from the policy's before then, since a sound component would never have got that call.
 fn Judge.due_ruling(self, script: Script<C>, trace: [Event<C>], at: Size) -> Ruling? {
-  (ideal, openings) = contain(@start, script, @policy, @limits)
+  (ideal, opportunities) = contain(@start, script, @policy, @limits)
   if first_difference(ideal.trace(), trace, :agree) <= at { return none }
 
-  // A call that's held back takes two events, and its callback then has another opening.
-  openings.first_where(opening => opening.at == at + 2)?.last_ruling else Ruling.allow
+  // A call that's held back takes two events, and its callback then has another opportunity.
+  opportunities.first_where(opportunity => opportunity.at == at + 2)?.last_ruling else Ruling.allow
 }
 
 // Compares a run with one in which the player applies `ruling` to the last call.

@@ -3,7 +3,7 @@
 
 import tasks
 import ./component { Component, Event }
-import ./play { Opening, Policy, Run, Script, play }
+import ./play { Opportunity, Policy, Run, Script, play }
 
 // A run may yield `yields_per_call` times for each call in its script. It may use `time` of CPU
 // time, and may only wait until that long after it began.
@@ -37,46 +37,51 @@ pub data Canceled {}
 
 // Keeps a run's progress outside its task, so that what came before a stop isn't lost.
 port Progress<C: Component> {
-  add(opening: Opening, trace: [Event<C>])
-  openings() -> List<Opening>
+  add(opportunity: Opportunity, trace: [Event<C>])
+  opportunities() -> List<Opportunity>
   trace() -> List<Event<C>>
 }
 
-shared type ProgressLog<C: Component> { reached: List<Opening> = [], events: List<Event<C>> = [] }
+shared type ProgressLog<C: Component> {
+  reached: List<Opportunity> = [],
+  events: List<Event<C>> = [],
+}
 
 ProgressLog<C: Component> is Progress<C> {
-  fn add(edit self, opening: Opening, trace: [Event<C>]) {
-    @reached.push(opening)
+  fn add(edit self, opportunity: Opportunity, trace: [Event<C>]) {
+    @reached.push(opportunity)
     for at in @events.size..trace.size { @events.push(trace[at]) }
   }
 
-  fn openings(self) -> List<Opening> { @reached }
+  fn opportunities(self) -> List<Opportunity> { @reached }
   fn trace(self) -> List<Event<C>> { @events }
 }
 
-// Returns how the run ended, and the openings that it reached.
+// Returns how the run ended, and the opportunities that it reached.
 pub fn contain<C: Component>(
   start: C,
   script: Script<C>,
   policy: Policy<C>?,
   limits: RunLimits,
-) -> (Outcome<C>, List<Opening>) fails Canceled {
+) -> (Outcome<C>, List<Opportunity>) fails Canceled {
   claim if succeeds and result.0 is :finished(run) { run.is_of(start, script) }
 
   with Progress = ProgressLog<C> {} {
-    outcome = Outcome<C>.finished(play_in_task(start, script, policy, limits, (opening, trace) => {
-      Progress<C>.add(opening, trace)
-    })) catch Stop(stop) {
-      openings = Progress<C>.openings()
-      ran_away = openings.last() is some(last) and is_runaway(last, script, limits)
+    outcome = Outcome<C>.finished(
+      play_in_task(start, script, policy, limits, (opportunity, trace) => {
+        Progress<C>.add(opportunity, trace)
+      })
+    ) catch Stop(stop) {
+      opportunities = Progress<C>.opportunities()
+      ran_away = opportunities.last() is some(last) and is_runaway(last, script, limits)
       var trace = Progress<C>.trace()
 
-      // A call may have been stopped before it got to an opening of its own.
+      // A call may have been stopped before it got to an opportunity of its own.
       begun = trace.count(event => event is :called(_))
       if begun == 0 {
         trace.push(:called(script.outer))
       } else if script.injected.get(begun - 1) is some(call)
-          and openings.last() is some(last)
+          and opportunities.last() is some(last)
           and call.is_due(last) {
         trace.push(:called(call.operation))
       }
@@ -84,7 +89,7 @@ pub fn contain<C: Component>(
       :stopped(if stop == :panicked and ran_away { :too_many_yields } else { stop }, trace)
     }
 
-    (outcome, Progress<C>.openings())
+    (outcome, Progress<C>.opportunities())
   }
 }
 
@@ -93,16 +98,16 @@ fn play_in_task<C: Component>(
   script: Script<C>,
   policy: Policy<C>?,
   limits: RunLimits,
-  on_opening: concurrent fn(Opening, [Event<C>]),
+  on_opportunity: concurrent fn(Opportunity, [Event<C>]),
 ) -> Run<C> fails Stop | Canceled {
   if tasks.is_canceled() { fail Canceled {} }
   played = tasks.isolated(limits: tasks.Limits { cpu: :total(limits.time) }, () => {
     // A deadline outside the task could keep it from starting. Here it only ends the run's waits.
-    tasks.within(limits.time, () => play(start, script, policy, (opening, trace) => {
-      on_opening(opening, trace)
+    tasks.within(limits.time, () => play(start, script, policy, (opportunity, trace) => {
+      on_opportunity(opportunity, trace)
 
       // A callback can't fail, so a panic is the only way out of the component.
-      if is_runaway(opening, script, limits) { panic("the component keeps yielding") }
+      if is_runaway(opportunity, script, limits) { panic("the component keeps yielding") }
     }))
   }) catch tasks.StopReport(report) {
     fail unless_canceled(stop_for(report.reason))
@@ -112,8 +117,12 @@ fn play_in_task<C: Component>(
   run
 }
 
-fn is_runaway<C: Component>(opening: Opening, script: Script<C>, limits: RunLimits) -> Bool {
-  opening.yields.ceil_div(script.injected.size + 1) > limits.yields_per_call
+fn is_runaway<C: Component>(
+  opportunity: Opportunity,
+  script: Script<C>,
+  limits: RunLimits,
+) -> Bool {
+  opportunity.yields.ceil_div(script.injected.size + 1) > limits.yields_per_call
 }
 
 // A cancel ends the component's waits early, so what it did next says nothing about it.

@@ -3,17 +3,17 @@ import ./buses { Bus, emit_with }
 
 const limits = RunLimits { yields_per_call: 2, time: 10s }
 
-test "a panic stops only its run, and the trace and openings before it are kept" {
+test "a panic stops only its run, and the trace and opportunities before it are kept" {
   sim.allow_panics(1)
-  (outcome, openings) =
+  (outcome, opportunities) =
     contain(Bus { style: :stale_size }, emit_with([(2, :unsubscribe(1))]), none, limits)
   :stopped(:panicked, trace) = outcome else panic("the run didn't panic")
   expect trace
     == [:called(:emit), :yielded(1, [1, 2]), :called(:unsubscribe(1)), :returned(:done(0), [2])]
-  expect openings.map(opening => opening.at) == [2, 4]
+  expect opportunities.map(opportunity => opportunity.at) == [2, 4]
 }
 
-test "a stopped run's trace has no call that came after one with no opening" {
+test "a stopped run's trace has no call that came after one with no opportunity" {
   sim.allow_panics(1)
   script = emit_with([(2, :unsubscribe(1)), (3, :count), (4, :count)])
   (outcome, _) = contain(Bus { style: :stale_size }, script, none, limits)

@@ -5,7 +5,7 @@ part explore_laws
 import ./component { Component, Event, acts_though_held_back, is_same_call }
 import ./contain { Canceled }
 import ./judge { Examined, Fault, Finding, Judge }
-import ./play { Injected, Opening, Script }
+import ./play { Injected, Opportunity, Script }
 import ./report { Failure, Pair, Report, nested_calls }
 import ./search { Bounds, Limit, Plan, Route, Search, stays_queued }
 
@@ -47,13 +47,13 @@ pub type Exploration<C: Component> {
   // Each injection that a run leads on to within the bounds is queued, or else all the pairs of its
   // outer operation are cut short.
   claim every made in @runs {
-    @search.has_queued(made.route, made.run.openings)
+    @search.has_queued(made.route, made.run.opportunities)
       or @rows[made.route.outer].all(pair => pair.is_cut_short)
   }
   // Nothing else is queued, and no pair is cut short until the budget has turned an injection away.
   claim every number in @outers.size..@search.routes.size {
     any made in @runs {
-      @search.can_follow(made.route, made.run.openings, @search.routes[number])
+      @search.can_follow(made.route, made.run.opportunities, @search.routes[number])
     }
   }
   claim @search.left_over.over_budget > 0
@@ -62,7 +62,7 @@ pub type Exploration<C: Component> {
   // Each injection that a run leads on to is queued or counted as left over, once.
   claim every limit: Limit {
     @search.found(limit)
-      == @runs.sum(made => made.route.count(made.run.openings, @search.bounds, limit))
+      == @runs.sum(made => made.route.count(made.run.opportunities, @search.bounds, limit))
         * @attempts.size
   }
   // Each pair counts its own injections.
@@ -151,7 +151,7 @@ fn Exploration.try_next(edit self, judge: Judge<C>, plan: Plan) fails FailsAlone
   @has_failed.push(run.finding is not none)
   @runs = proof_only(@runs + [Made { route: plan.route(), run }])
   over_budget = @search.left_over.over_budget
-  @search.advance(plan, run.openings)
+  @search.advance(plan, run.opportunities)
 
   // An injection that isn't tried could have led on to any attempt.
   if @search.left_over.over_budget > over_budget { cut_short(edit @rows[plan.outer]) }
@@ -159,11 +159,11 @@ fn Exploration.try_next(edit self, judge: Judge<C>, plan: Plan) fails FailsAlone
   // What was queued stays queued, and what was cut short stays so.
   proof {
     prove every made in start.runs {
-      if start.search.has_queued(made.route, made.run.openings) {
-        @search.has_queued(made.route, made.run.openings)
+      if start.search.has_queued(made.route, made.run.opportunities) {
+        @search.has_queued(made.route, made.run.opportunities)
       }
     } by {
-      stays_queued(start.search, @search, made.route, made.run.openings)
+      stays_queued(start.search, @search, made.route, made.run.opportunities)
     }
 
     prove every outer in 0..@rows.size {
@@ -172,7 +172,7 @@ fn Exploration.try_next(edit self, judge: Judge<C>, plan: Plan) fails FailsAlone
       }
     }
 
-    prove @search.has_queued(plan.route(), run.openings)
+    prove @search.has_queued(plan.route(), run.opportunities)
       or @rows[plan.outer].all(pair => pair.is_cut_short)
   }
 }
@@ -188,17 +188,17 @@ pub fn Exploration.report(self) -> Report<C> {
 }
 
 // The failure's nested calls end with the script's last. If the run was stopped early or went
-// another way, that's shown at the last opening before it was due. With no opening, nothing was
-// nested, so it's the outer operation that failed.
+// another way, that's shown at the last opportunity before it was due. With no opportunity, nothing
+// was nested, so it's the outer operation that failed.
 fn failure_of<C: Component>(script: Script<C>, run: Examined<C>, finding: Finding<C>) -> Failure<C>
     fails FailsAlone {
   last = script.injected[script.injected.size - 1]
   was_made = script.made_last_call(run.outcome.trace())
   is_stopped = finding.fault is :stopped(_)
   fault: Fault = if was_made or is_stopped { finding.fault } else { :not_repeatable }
-  opening = run.openings.last_where(opening => opening.at <= last.at)
+  opportunity = run.opportunities.last_where(opportunity => opportunity.at <= last.at)
     else fail FailsAlone { operation: "{script.outer}", fault }
-  lead_up = run.outcome.trace()[..opening.at] + [Event<C>.called(last.operation)]
+  lead_up = run.outcome.trace()[..opportunity.at] + [Event<C>.called(last.operation)]
   calls = nested_calls(lead_up)
 
   // A run that kept yielding would fill the report with what came after the call.

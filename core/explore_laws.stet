@@ -24,12 +24,12 @@ pub proof fn tries_nothing_twice<C: Component>(
   }
 }
 
-// Take any run, one of its openings that's within the bounds, and any attempt. That injection was
-// tried too, unless the budget ran out and all of the outer operation's pairs are cut short.
+// Take any run, one of its opportunities that's within the bounds, and any attempt. That injection
+// was tried too, unless the budget ran out and all of the outer operation's pairs are cut short.
 pub proof fn misses_nothing<C: Component>(
   exploration: Exploration<C>,
   number: Int,
-  opening: Opening,
+  opportunity: Opportunity,
   attempt: Size,
 ) {
   require exploration.is_finished()
@@ -39,24 +39,26 @@ pub proof fn misses_nothing<C: Component>(
   spec script = made.run.script
   spec bounds = exploration.search.bounds
 
-  require made.run.openings.has(opening) and script.injected.all(call => call.at < opening.at)
-  require opening.depth <= bounds.depth and script.injected.size < bounds.calls
+  require made.run.opportunities.has(opportunity)
+    and script.injected.all(call => call.at < opportunity.at)
+  require opportunity.depth <= bounds.depth and script.injected.size < bounds.calls
   require exploration.search.left_over.over_budget == 0
     or exploration.rows[made.route.outer].any(pair => not pair.is_cut_short)
 
   claim any next in exploration.runs {
-    adds_call(next.run.script, script, opening.at, exploration.attempts[attempt])
+    adds_call(next.run.script, script, opportunity.at, exploration.attempts[attempt])
   }
 
-  // The opening is within the bounds, so its route was queued, and the run of it adds that call.
-  route = made.route.then(opening.at, attempt)
-  prove exploration.search.has_queued(made.route, made.run.openings)
-  prove made.route.limit(opening, bounds) == :budget
+  // The opportunity is within the bounds, so its route was queued, and the run of it adds that
+  // call.
+  route = made.route.then(opportunity.at, attempt)
+  prove exploration.search.has_queued(made.route, made.run.opportunities)
+  prove made.route.limit(opportunity, bounds) == :budget
   prove exploration.search.routes.has(route)
   if exploration.search.routes.find(route) is some(later) {
     next = exploration.runs[later].run.script
     prove follows(next, route, exploration.outers, exploration.attempts)
-    prove adds_call(next, script, opening.at, exploration.attempts[attempt])
+    prove adds_call(next, script, opportunity.at, exploration.attempts[attempt])
   }
 }
 

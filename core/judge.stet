@@ -15,7 +15,7 @@ import ./component {
 }
 import ./contain { Canceled, Outcome, RunLimits, Stop, contain }
 import ./orderings { Orderings, find_ordering }
-import ./play { Opening, Policy, Run, Script }
+import ./play { Opportunity, Policy, Run, Script }
 import ./policy { Ruling }
 
 pub type Fault =
@@ -61,12 +61,12 @@ pub data Judge<C: Component> {
   limits: RunLimits,
 }
 
-// How a script's run ended, the openings that it reached, and what's wrong with it, if anything.
-// Other modules can't build one, so having one shows that the run was made.
+// How a script's run ended, the opportunities that it reached, and what's wrong with it, if
+// anything. Other modules can't build one, so having one shows that the run was made.
 pub type Examined<C: Component> {
   pub readonly script: ProofOnly<Script<C>>,
   pub readonly outcome: Outcome<C>,
-  pub readonly openings: List<Opening>,
+  pub readonly opportunities: List<Opportunity>,
   pub readonly finding: Finding<C>?,
 }
   // No run passes, or fails only by its ordering, if it's stopped or if a call that's refused or
@@ -79,13 +79,13 @@ pub fn Judge.examine(self, script: Script<C>) -> Examined<C> fails Canceled {
   claim if succeeds { identical(result.script, script) }
   claim if succeeds and result.outcome is :finished(run) { run.is_of(@start, script) }
 
-  (outcome, openings) = contain(@start, script, none, @limits)
+  (outcome, opportunities) = contain(@start, script, none, @limits)
   finding = match outcome {
-    :finished(actual) => @compare_with_policy(script.pinned_to(openings), actual)
+    :finished(actual) => @compare_with_policy(script.pinned_to(opportunities), actual)
     :stopped(stop, trace) => Finding<C> { fault: :stopped(stop), trace }
   }
 
-  Examined { script: proof_only(script), outcome, openings, finding }
+  Examined { script: proof_only(script), outcome, opportunities, finding }
 }
 
 fn Judge.compare_with_policy(self, script: Script<C>, actual: Run<C>) -> Finding<C>? {

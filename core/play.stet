@@ -12,7 +12,7 @@ import ./policy { Ruling, Treatment, rule }
 // yielded `yields` times so far, and the innermost call `own_yields` times, counting the deferred
 // calls that it carries out. `last_ruling` is on the call that the callback has just made, and is
 // `:allow` as it starts.
-pub data Opening { at: Size, depth: Size, yields: Size, own_yields: Size, last_ruling: Ruling }
+pub data Opportunity { at: Size, depth: Size, yields: Size, own_yields: Size, last_ruling: Ruling }
 
 pub data Injected<C: Component> {
   at: Size,
@@ -20,18 +20,20 @@ pub data Injected<C: Component> {
   // The player applies this, with or without a policy.
   ruling: Ruling? = none,
   // Where the script's first run made this call, if it's being played again.
-  pin: Opening? = none,
+  pin: Opportunity? = none,
 }
 
-// Whether this call is made at an opening, if it's the next in its script. A pinned call is made in
-// the same callback as before. If the call that it was inside returns first, it follows that call.
-pub fn Injected.is_due(self, opening: Opening) -> Bool {
-  pin = @pin else return opening.at == @at
-  opening.depth < pin.depth or (opening.depth == pin.depth and opening.own_yields >= pin.own_yields)
+// Whether this call is made at an opportunity, if it's the next in its script. A pinned call is
+// made in the same callback as before. If the call that it was inside returns first, it follows
+// that call.
+pub fn Injected.is_due(self, opportunity: Opportunity) -> Bool {
+  pin = @pin else return opportunity.at == @at
+  opportunity.depth < pin.depth
+    or (opportunity.depth == pin.depth and opportunity.own_yields >= pin.own_yields)
 }
 
 // The injected calls are in the order that they begin. With none, this is an ordinary call. If a
-// run has no opening for one, neither that call nor any later one is made.
+// run has no opportunity for one, neither that call nor any later one is made.
 pub data Script<C: Component> { outer: C.Operation, injected: List<Injected<C>> = [] }
 
 // Whether a run of this script got as far as its last injected call.
@@ -39,12 +41,12 @@ pub fn Script.made_last_call(self, trace: [Event<C>]) -> Bool {
   trace.count(event => event is :called(_)) > @injected.size
 }
 
-// Readies a script to be played again, given the openings of its first run. Its calls may then
+// Readies a script to be played again, given the opportunities of its first run. Its calls may then
 // yield more or less often, so that the same event number would be inside another call, or nowhere.
-pub fn Script.pinned_to(self, openings: [Opening]) -> Script<C> {
+pub fn Script.pinned_to(self, opportunities: [Opportunity]) -> Script<C> {
   var pinned = copy self
   for edit call in pinned.injected {
-    call.pin = openings.first_where(opening => opening.at == call.at)
+    call.pin = opportunities.first_where(opportunity => opportunity.at == call.at)
   }
 
   pinned
@@ -122,18 +124,18 @@ type Player<C: Component> {
 }
   claim @turned_away or holds_back_cleanly(@trace)
 
-// Plays the script on a copy of `start`, and tells `on_opening` of each opening as it's reached,
-// with the trace so far.
+// Plays the script on a copy of `start`, and tells `on_opportunity` of each opportunity as it's
+// reached, with the trace so far.
 pub fn play<C: Component>(
   start: C,
   script: Script<C>,
   policy: Policy<C>?,
-  on_opening: fn(Opening, [Event<C>]),
+  on_opportunity: fn(Opportunity, [Event<C>]),
 ) -> Run<C> {
   claim result.is_of(start, script)
 
   var player = Player<C> { script, policy }, state = start
-  player.call(edit state, script.outer, :allow, on_opening)
+  player.call(edit state, script.outer, :allow, on_opportunity)
   Run {
     start: proof_only(start),
     script: proof_only(script),
@@ -149,7 +151,7 @@ fn Player.call(
   edit state: C,
   operation: C.Operation,
   ruling: Ruling,
-  on_opening: fn(Opening, [Event<C>]),
+  on_opportunity: fn(Opportunity, [Event<C>]),
 ) {
   proved require ruling == :allow or @has_shown(state)
 
@@ -164,8 +166,8 @@ fn Player.call(
     }
     :allow => {
       outer_yields = replace(edit @own_yields, 0)
-      own_reply = @perform(edit state, operation, on_opening)
-      @drain(edit state, on_opening)
+      own_reply = @perform(edit state, operation, on_opportunity)
+      @drain(edit state, on_opportunity)
       @own_yields = outer_yields
       if own_reply is not :done(_) { @turned_away = true }
       own_reply
@@ -184,7 +186,7 @@ fn Player.perform(
   edit self,
   edit state: C,
   operation: C.Operation,
-  on_opening: fn(Opening, [Event<C>]),
+  on_opportunity: fn(Opportunity, [Event<C>]),
   was_deferred: Bool = false,
 ) -> Reply<C.Answer> {
   began = @tick()
@@ -195,7 +197,7 @@ fn Player.perform(
     @yields += 1
     @own_yields += 1
     @stack.push(Paused { operation, callback })
-    @call_back(edit paused, on_opening)
+    @call_back(edit paused, on_opportunity)
     _ = @stack.pop()
   })
 
@@ -217,21 +219,21 @@ fn Player.tick(edit self) -> Size {
 
 // Makes the calls that were waiting for the operation that has just finished. A component does this
 // out of sight, before it returns, so only their yields go in the trace.
-fn Player.drain(edit self, edit state: C, on_opening: fn(Opening, [Event<C>])) {
+fn Player.drain(edit self, edit state: C, on_opportunity: fn(Opportunity, [Event<C>])) {
   while @deferred.find_where(waiting => waiting.level == @stack.size) is some(at) {
     due = @deferred.remove(at)
-    reply = @perform(edit state, due.operation, on_opening, was_deferred: true)
+    reply = @perform(edit state, due.operation, on_opportunity, was_deferred: true)
     if reply is not :done(_) { @turned_away = true }
   }
 }
 
 // Stands in for the outside code, and makes the calls that the script has for this callback.
-fn Player.call_back(edit self, edit state: C, on_opening: fn(Opening, [Event<C>])) {
+fn Player.call_back(edit self, edit state: C, on_opportunity: fn(Opportunity, [Event<C>])) {
   proved require @has_shown(state)
 
   var last_ruling = Ruling.allow
   loop {
-    opening = Opening {
+    opportunity = Opportunity {
       at: @trace.size,
       depth: @stack.size,
       yields: @yields,
@@ -239,12 +241,12 @@ fn Player.call_back(edit self, edit state: C, on_opening: fn(Opening, [Event<C>]
       last_ruling,
     }
 
-    on_opening(opening, @trace)
+    on_opportunity(opportunity, @trace)
     injected = @script.injected.get(@next_injected) else return
-    if not injected.is_due(opening) { return }
+    if not injected.is_due(opportunity) { return }
     @next_injected += 1
     last_ruling = injected.ruling else @ruling(injected.operation)
-    @call(edit state, injected.operation, last_ruling, on_opening)
+    @call(edit state, injected.operation, last_ruling, on_opportunity)
   }
 }
 

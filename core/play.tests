@@ -18,16 +18,16 @@ test "an injected call changes the state that the outer operation goes on with" 
   ]
 }
 
-test "there's an opening at each yield, and after each nested call" {
-  var openings = List<(Int, Int)>()
+test "there's an opportunity at each yield, and after each nested call" {
+  var opportunities = List<(Int, Int)>()
   script = emit_with([(2, :emit), (4, :count)])
   _ = play(
     Bus { style: :live },
     script,
     none,
-    (opening, _) => openings.push((opening.at, opening.depth)),
+    (opportunity, _) => opportunities.push((opportunity.at, opportunity.depth)),
   )
-  expect openings == [(2, 1), (4, 2), (6, 2), (7, 2), (8, 1), (9, 1)]
+  expect opportunities == [(2, 1), (4, 2), (6, 2), (7, 2), (8, 1), (9, 1)]
 }
 
 test "a call that the policy refuses never reaches the component" {

@@ -4,7 +4,7 @@
 // there's only one way to arrive at each. Runs are numbered in the order that they're made: each
 // outer operation alone, then the injections of one call, then those of two, and so on.
 
-import ./play { Opening }
+import ./play { Opportunity }
 
 pub data Bounds { depth: Size, calls: Size, budget: Size }
 
@@ -39,16 +39,17 @@ pub spec fn Route.then(self, at: Size, attempt: Size) -> Route {
 
 pub spec type Limit = depth | calls | budget
 
-// The option that decides whether a run is extended at one of its openings, so that it's `:budget`
-// for one that's within the other two. It's none if the run already has a call there or later.
-pub spec fn Route.limit(self, opening: Opening, bounds: Bounds) -> Limit? {
-  if @steps.any(step => step.at >= opening.at) { return none }
-  if opening.depth > bounds.depth { return :depth }
+// The option that decides whether a run is extended at one of its opportunities, so that it's
+// `:budget` for one that's within the other two. It's none if the run already has a call there or
+// later.
+pub spec fn Route.limit(self, opportunity: Opportunity, bounds: Bounds) -> Limit? {
+  if @steps.any(step => step.at >= opportunity.at) { return none }
+  if opportunity.depth > bounds.depth { return :depth }
   if @steps.size >= bounds.calls { :calls } else { :budget }
 }
 
-pub spec fn Route.count(self, openings: [Opening], bounds: Bounds, limit: Limit) -> Int {
-  openings.count(opening => @limit(opening, bounds) == limit)
+pub spec fn Route.count(self, opportunities: [Opportunity], bounds: Bounds, limit: Limit) -> Int {
+  opportunities.count(opportunity => @limit(opportunity, bounds) == limit)
 }
 
 pub spec fn Plan.route(self) -> Route { Route { outer: @outer, steps: @steps } }
@@ -116,9 +117,9 @@ pub fn Search.current(self) -> Plan? {
 // Returns none for a run of an outer operation alone.
 fn Search.injection_of(self, run: Size) -> Injection? { @accepted.get(run - @outer_count) }
 
-// Moves on from the current run, which followed `plan` and reached `openings`.
-pub fn Search.advance(edit self, plan: Plan, openings: [Opening]) {
-  require every i in 1..openings.size { openings[i - 1].at < openings[i].at }
+// Moves on from the current run, which followed `plan` and reached `opportunities`.
+pub fn Search.advance(edit self, plan: Plan, opportunities: [Opportunity]) {
+  require every i in 1..opportunities.size { opportunities[i - 1].at < opportunities[i].at }
   proved require @current_run < @routes.size and plan.route() == @routes[@current_run]
 
   spec route = plan.route()
@@ -126,47 +127,49 @@ pub fn Search.advance(edit self, plan: Plan, openings: [Opening]) {
   // Nothing that was queued is lost.
   claim @current_run == old @current_run + 1 and (old @routes).is_prefix_of(@routes)
 
-  // Unless the budget turns one away, each attempt is queued at each opening within the bounds.
-  claim @left_over.over_budget > old @left_over.over_budget or @has_queued(route, openings)
+  // Unless the budget turns one away, each attempt is queued at each opportunity within the bounds.
+  claim @left_over.over_budget > old @left_over.over_budget or @has_queued(route, opportunities)
 
   // Nothing else is queued.
-  claim every run in old @routes.size..@routes.size { @can_follow(route, openings, @routes[run]) }
+  claim every run in old @routes.size..@routes.size {
+    @can_follow(route, opportunities, @routes[run])
+  }
 
   // Each that isn't queued is counted, once.
   claim @left_over.over_budget >= old @left_over.over_budget
   claim every limit: Limit {
     @found(limit)
-      == (old self).found(limit) + route.count(openings, @bounds, limit) * @attempt_count
+      == (old self).found(limit) + route.count(opportunities, @bounds, limit) * @attempt_count
   }
 
   spec start = self
   parent = @current_run
   @current_run += 1
-  for done, opening in openings {
+  for done, opportunity in opportunities {
     invariant start.routes.is_prefix_of(@routes)
     invariant every injection in @accepted {
-      injection.parent < parent or (done > 0 and injection.at <= openings[done - 1].at)
+      injection.parent < parent or (done > 0 and injection.at <= opportunities[done - 1].at)
     }
 
     invariant @left_over.over_budget >= start.left_over.over_budget
     invariant @left_over.over_budget > start.left_over.over_budget
-      or @has_queued(route, openings[..done])
+      or @has_queued(route, opportunities[..done])
     invariant every run in start.routes.size..@routes.size {
-      @can_follow(route, openings, @routes[run])
+      @can_follow(route, opportunities, @routes[run])
     }
 
     invariant every limit: Limit {
       @found(limit)
-        == start.found(limit) + route.count(openings[..done], @bounds, limit) * @attempt_count
+        == start.found(limit) + route.count(opportunities[..done], @bounds, limit) * @attempt_count
     }
 
-    if plan.steps.any(step => step.at >= opening.at) { continue }
-    if opening.depth > @bounds.depth {
+    if plan.steps.any(step => step.at >= opportunity.at) { continue }
+    if opportunity.depth > @bounds.depth {
       @left_over.over_depth += @attempt_count
     } else if plan.steps.size >= @bounds.calls {
       @left_over.over_calls += @attempt_count
     } else {
-      @offer(parent, opening.at)
+      @offer(parent, opportunity.at)
     }
   }
 }
@@ -196,28 +199,38 @@ fn Search.offer(edit self, parent: Size, at: Size) {
 }
 
 // Whether each injection that the bounds let a run lead on to has been queued.
-pub spec fn Search.has_queued(self, route: Route, openings: [Opening]) -> Bool {
-  every opening in openings {
-    if route.limit(opening, @bounds) == :budget {
-      every attempt in 0..@attempt_count { @routes.has(route.then(opening.at, attempt)) }
+pub spec fn Search.has_queued(self, route: Route, opportunities: [Opportunity]) -> Bool {
+  every opportunity in opportunities {
+    if route.limit(opportunity, @bounds) == :budget {
+      every attempt in 0..@attempt_count { @routes.has(route.then(opportunity.at, attempt)) }
     }
   }
 }
 
-pub proof fn stays_queued(earlier: Search, later: Search, route: Route, openings: [Opening]) {
+pub proof fn stays_queued(
+  earlier: Search,
+  later: Search,
+  route: Route,
+  opportunities: [Opportunity],
+) {
   claim if earlier.routes.is_prefix_of(later.routes)
       and earlier.bounds == later.bounds
       and earlier.attempt_count == later.attempt_count
-      and earlier.has_queued(route, openings) {
-    later.has_queued(route, openings)
+      and earlier.has_queued(route, opportunities) {
+    later.has_queued(route, opportunities)
   }
 }
 
 // Whether `next` is an injection that the bounds let a run lead on to.
-pub spec fn Search.can_follow(self, route: Route, openings: [Opening], next: Route) -> Bool {
-  any opening in openings {
-    route.limit(opening, @bounds) == :budget
-      and any attempt in 0..@attempt_count { next == route.then(opening.at, attempt) }
+pub spec fn Search.can_follow(
+  self,
+  route: Route,
+  opportunities: [Opportunity],
+  next: Route,
+) -> Bool {
+  any opportunity in opportunities {
+    route.limit(opportunity, @bounds) == :budget
+      and any attempt in 0..@attempt_count { next == route.then(opportunity.at, attempt) }
   }
 }
 

@@ -6,15 +6,15 @@ fn explore(bounds: Bounds, attempts: [Op]) -> (List<Text>, LeftOver) {
   var search = Search(bounds, 1, attempts.size), tried = List<Text>()
   while search.current() is some(plan) {
     calls = plan.steps.map(step => (step.at, attempts[step.attempt]))
-    var openings = List<Opening>()
+    var opportunities = List<Opportunity>()
     _ = play(
       Bus { style: :snapshot, listeners: [1] },
       emit_with(calls),
       none,
-      (found, _) => openings.push(found),
+      (found, _) => opportunities.push(found),
     )
     if not calls.is_empty() { tried.push(calls.map(((at, op)) => "{op}@{at}").join(" ")) }
-    search.advance(plan, openings)
+    search.advance(plan, opportunities)
   }
 
   (tried, search.left_over)
