@@ -40,9 +40,9 @@ fn Judge.shows_with_more_time(self, script: Script<C>, found: Finding<C>) -> Boo
   patient = Judge { ..self, limits: RunLimits { ..@limits, time: @limits.time * 3 } }
   (outcome, opportunities) = contain(@start, script, none, patient.limits)
   again = patient.judge_last_call(script, outcome, opportunities) else return false
-  end = first_difference(found.trace, found.expected, :agree) + 1
-  traces_agree(found.trace.first_items(end), again.trace.first_items(end), :agree)
-    and traces_agree(found.expected.first_items(end), again.expected.first_items(end), :agree)
+  end = nan_tolerant.first_difference(found.trace, found.expected) + 1
+  nan_tolerant.traces_match(found.trace.first_items(end), again.trace.first_items(end))
+    and nan_tolerant.traces_match(found.expected.first_items(end), again.expected.first_items(end))
 }
 
 // Returns a fault if the last call, which is event number `at`, is refused or deferred, but yields
@@ -52,7 +52,7 @@ fn visible_effect<C: Component>(trace: [Event<C>], at: Size) -> Fault? {
 
   (end, reply, view) = try return_of(trace, at)
   if end == at + 1 and trace[at - 1] is :yielded(_, seen) | :returned(_, seen) {
-    if values_agree(seen, view) { return none }
+    if nan_tolerant.values_match(seen, view) { return none }
   }
 
   match reply {
@@ -97,7 +97,7 @@ fn Judge.judge_last_call(
 // parted from the policy's before then, since a sound component would never have got that call.
 fn Judge.due_ruling(self, script: Script<C>, trace: [Event<C>], at: Size) -> Ruling? {
   (ideal, opportunities) = contain(@start, script, @policy, @limits)
-  if first_difference(ideal.trace(), trace, :agree) <= at { return none }
+  if nan_tolerant.first_difference(ideal.trace(), trace) <= at { return none }
 
   // A call that's held back takes two events, and its callback then has another opportunity.
   opportunities.first_where(opportunity => opportunity.at == at + 2)?.last_ruling else Ruling.allow
@@ -117,19 +117,17 @@ fn Judge.compare_held_back(
   (expected, _) = contain(@start, held_back, none, @limits)
 
   // Nothing that comes before the call is its doing.
-  if first_difference(actual.trace(), expected.trace(), :agree) <= at { return none }
+  if nan_tolerant.first_difference(actual.trace(), expected.trace()) <= at { return none }
   if (actual, expected) is (:finished(run), :finished(due)) {
     // If the component turns the player's call away too, the two runs could lose it alike.
     if due.calls.any(timed => timed.span.was_deferred and timed.call.reply is not :done(_)) {
       return Finding { fault: :bad_deferral, trace: run.trace }
     }
 
-    return @compare_runs(script, run, due, :agree)
+    return @compare_runs(script, run, due, nan_tolerant)
   }
 
-  if are_alike(actual, expected, at + 2, :agree) { return none }
-  shown = difference_of(actual, expected, :agree)
-  mismatch(shown.actual, shown.expected, :agree)
+  finding_in_run(try nan_tolerant.compare_outcomes(actual, expected, at + 2))
 }
 
 // A finding that's plain once the last call, which is event number `at`, has replied.

@@ -37,13 +37,6 @@ pub fn is_same_call<T: Equal + Shown>(one: T, other: T) -> Bool {
 
 pub fn print_alike<T: Shown>(one: T, other: T) -> Bool { "{one}" == "{other}" }
 
-pub fn holds_nan<T: Equal>(value: T) -> Bool { value != value }
-
-// Whether two values may be the same, though a NaN in each keeps them from being equal.
-pub fn differ_only_by_nans<T: Equal + Shown>(one: T, other: T) -> Bool {
-  holds_nan(one) and holds_nan(other) and print_alike(one, other)
-}
-
 // One entry in the trace of a run.
 pub type Event<C: Component> =
   | called(C.Operation)

@@ -9,9 +9,9 @@
 
 part blame, differences, repeats
 
+import ./comparison { Comparison, Difference, nan_tolerant, strict, worth_showing }
 import ./component {
-  Component, Event, Reply, acts_though_held_back, differ_only_by_nans, holds_back_cleanly,
-  holds_nan, is_same_call,
+  Component, Event, Reply, acts_though_held_back, holds_back_cleanly, is_same_call,
 }
 import ./contain { Canceled, Outcome, RunLimits, Stop, contain }
 import ./orderings { Orderings, find_ordering }
@@ -101,7 +101,7 @@ fn Judge.compare_with_policy(self, script: Script<C>, actual: Run<C>) -> Finding
   // show.
   if actual.yields() == 0 and actual.trace == ideal.trace { return none }
 
-  @compare_runs(script, actual, ideal, :differ) else @compare_with_orderings(ideal)
+  @compare_runs(script, actual, ideal, strict) else @compare_with_orderings(ideal)
 }
 
 fn Judge.compare_runs(
@@ -109,25 +109,17 @@ fn Judge.compare_runs(
   script: Script<C>,
   actual: Run<C>,
   expected: Run<C>,
-  nans: Nans,
+  comparison: Comparison,
 ) -> Finding<C>? {
-  if not traces_agree(actual.trace, expected.trace, nans) {
-    return mismatch(actual.trace, expected.trace, nans)
+  if comparison.compare_traces(actual.trace, expected.trace) is some(difference) {
+    return finding_in_run(difference)
   }
 
-  later = try @later_difference(actual.end_state, expected.end_state, nans, hosts => {
-    if actual.turned_away { repeats_of(script, actual, hosts, nans) } else { [] }
+  later = try @later_difference(actual.end_state, expected.end_state, comparison, hosts => {
+    if actual.turned_away { repeats_of(script, actual, hosts, comparison) } else { [] }
   })
 
-  Finding {
-    fault: if part_at_nans(later.actual, later.expected, later.nans) {
-      :not_repeatable
-    } else {
-      delayed_fault(actual.trace)
-    },
-    trace: actual.trace + later.actual,
-    expected: expected.trace + later.expected,
-  }
+  finding_after_run(actual, expected, later)
 }
 
 fn Judge.compare_with_orderings(self, run: Run<C>) -> Finding<C>? {
@@ -135,7 +127,7 @@ fn Judge.compare_with_orderings(self, run: Run<C>) -> Finding<C>? {
   var near_miss: Difference<C>? = none
   ordering = find_ordering(@start, run.calls, @orderings, @limits, end_state => {
     if end_state.observe() != view { return false }
-    near_miss = @later_difference(run.end_state, end_state, :differ, _ => [])
+    near_miss = @later_difference(run.end_state, end_state, strict, _ => [])
     near_miss is none
   })
 
@@ -153,14 +145,14 @@ fn Judge.later_difference(
   self,
   actual_state: C,
   expected_state: C,
-  nans: Nans,
+  comparison: Comparison,
   repeats: fn([Host<C>]) -> List<Repeat<C>>,
 ) -> Difference<C>? {
   var hosts = List<Host<C>>()
   for operation in @follow_ups {
     (actual, expected) =
       @play_from_both(Script<C> { outer: operation }, actual_state, expected_state)
-    if not are_alike(actual, expected, nans: nans) { return difference_of(actual, expected, nans) }
+    if comparison.compare_outcomes(actual, expected) is some(difference) { return difference }
 
     // One that's stopped never gets to the calls that it defers.
     if actual is :finished(run) and run.yields() > 0 {
@@ -170,8 +162,8 @@ fn Judge.later_difference(
 
   for repeat in repeats(hosts) {
     (actual, expected) = @play_from_both(repeat.script, actual_state, expected_state)
-    if not are_alike(actual, expected, nans: repeat.nans) {
-      return difference_of(actual, expected, repeat.nans)
+    if repeat.comparison.compare_outcomes(actual, expected) is some(difference) {
+      return difference
     }
   }
 

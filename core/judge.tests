@@ -80,21 +80,6 @@ test "a panic is a fault" {
   expect finding(:stale_size, :allow, [(2, :unsubscribe(1))])?.fault == :stopped(:panicked)
 }
 
-test "runs that ran out of time only have to agree as far as both got, and through the reply" {
-  events: List<Event<Bus>> = [
-    :called(:emit),
-    :yielded(1, []),
-    :called(:count),
-    :returned(:refused, []),
-    :yielded(2, []),
-  ]
-  whole = Outcome<Bus>.stopped(:out_of_time, events)
-  expect are_alike(:stopped(:out_of_time, events[..4]), whole, 4)
-  expect not are_alike(:stopped(:out_of_time, events[..3]), whole, 4)
-  expect not are_alike(:stopped(:out_of_time, events[..4] + [Event<Bus>.yielded(2, [9])]), whole, 4)
-  expect not are_alike(:stopped(:panicked, events[..4]), whole, 4)
-}
-
 test "a late difference is put down to the latest call that was held back" {
   (refusal, deferral) = (Event<Bus>.returned(:refused, []), Event<Bus>.returned(:deferred, []))
   expect delayed_fault([refusal, deferral]) == :bad_deferral

@@ -6,17 +6,16 @@ part of judge
 // A listed call, and how often it yields as an ordinary call from the state after the injection.
 type Host<C: Component> { operation: C.Operation, yields: Size }
 
-// A repeat that has been moved may show a NaN that's another pair's doing, so NaNs agree in it.
-type Repeat<C: Component> { script: Script<C>, nans: Nans = :agree }
+type Repeat<C: Component> { script: Script<C>, comparison: Comparison }
 
 // Takes a pinned script, and the run that it had.
 fn repeats_of<C: Component>(
   script: Script<C>,
   run: Run<C>,
   hosts: [Host<C>],
-  nans: Nans,
+  comparison: Comparison,
 ) -> List<Repeat<C>> {
-  var repeats: List<Repeat<C>> = [Repeat { script, nans }]
+  var repeats: List<Repeat<C>> = [Repeat { script, comparison }]
   pins = script.injected.filter_map(call => call.pin).filter(pin => pin.depth == 1)
   first = pins.first()?.own_yields else return repeats
 
@@ -29,7 +28,10 @@ fn repeats_of<C: Component>(
     for number in 1..=host.yields {
       is_wanted = if number == first { not is_own } else { can_move }
       if is_wanted {
-        repeats.push(Repeat { script: script.moved(host.operation, number - first) })
+        repeats.push(Repeat {
+          script: script.moved(host.operation, number - first),
+          comparison: nan_tolerant,
+        })
       }
     }
   }
