@@ -124,7 +124,8 @@ fn Judge.compare_held_back(
       return Finding { fault: :bad_deferral, trace: run.trace }
     }
 
-    return @compare_runs(script, run, due, nan_tolerant)
+    return compare_runs(run, due, nan_tolerant)
+      else @compare_later_calls(script, run, due, nan_tolerant)
   }
 
   finding_in_run(try nan_tolerant.compare_outcomes(actual, expected, at + 2))

@@ -3,11 +3,9 @@
 //   That covers the calls that are refused or deferred.
 // - That in turn has to match an ordering of ordinary calls, which covers those that are allowed.
 //
-// Each also compares one more ordinary call of every operation, because damage such as a busy flag
-// that's left set, or a deferred call that stays in its queue, only shows in the next call. The
-// first repeats the injection too, since such a queue may not be read until another call joins it.
+// Each comparison goes on to later calls, since some damage only shows in those.
 
-part blame, differences, repeats
+part blame, differences, later_calls, repeats
 
 import ./comparison { Comparison, Difference, nan_tolerant, strict, worth_showing }
 import ./component {
@@ -81,45 +79,44 @@ pub fn Judge.examine(self, script: Script<C>) -> Examined<C> fails Canceled {
 
   (outcome, opportunities) = contain(@start, script, none, @limits)
   finding = match outcome {
-    :finished(actual) => @compare_with_policy(script.pinned_to(opportunities), actual)
+    :finished(actual) => @judge_finished_run(script.pinned_to(opportunities), actual)
     :stopped(stop, trace) => Finding<C> { fault: :stopped(stop), trace }
   }
 
   Examined { script: proof_only(script), outcome, opportunities, finding }
 }
 
-fn Judge.compare_with_policy(self, script: Script<C>, actual: Run<C>) -> Finding<C>? {
-  (outcome, _) = contain(@start, script, @policy, @limits)
-  ideal = match take outcome {
-    :finished(run) => run
-    :stopped(stop, _) => return Finding { fault: :stopped_under_policy(stop), trace: actual.trace }
+fn Judge.judge_finished_run(self, script: Script<C>, actual: Run<C>) -> Finding<C>? {
+  ideal = @play_under_policy(script) catch Fault(fault) {
+    return Finding { fault, trace: actual.trace }
   }
 
-  if ideal.turned_away { return Finding { fault: :not_allowed, trace: actual.trace } }
-
-  // Nothing can be nested in a call that never yields, so there's no damage for later calls to
-  // show.
-  if actual.yields() == 0 and actual.trace == ideal.trace { return none }
-
-  @compare_runs(script, actual, ideal, strict) else @compare_with_orderings(ideal)
+  compare_runs(actual, ideal, strict) else @find_hidden_fault(script, actual, ideal)
 }
 
-fn Judge.compare_runs(
-  self,
-  script: Script<C>,
+// Returns the run that the component should have had. If it has none, that's a fault too.
+fn Judge.play_under_policy(self, script: Script<C>) -> Run<C> fails Fault | Canceled {
+  (outcome, _) = contain(@start, script, @policy, @limits)
+  match take outcome {
+    :finished(run) => if run.turned_away { fail Fault.not_allowed } else { run }
+    :stopped(stop, _) => fail Fault.stopped_under_policy(stop)
+  }
+}
+
+fn compare_runs<C: Component>(
   actual: Run<C>,
   expected: Run<C>,
   comparison: Comparison,
 ) -> Finding<C>? {
-  if comparison.compare_traces(actual.trace, expected.trace) is some(difference) {
-    return finding_in_run(difference)
-  }
+  finding_in_run(try comparison.compare_traces(actual.trace, expected.trace))
+}
 
-  later = try @later_difference(actual.end_state, expected.end_state, comparison, hosts => {
-    if actual.turned_away { repeats_of(script, actual, hosts, comparison) } else { [] }
-  })
+// Looks for what may still be wrong with a run whose trace is the ideal one's.
+fn Judge.find_hidden_fault(self, script: Script<C>, actual: Run<C>, ideal: Run<C>) -> Finding<C>? {
+  // Nothing can be nested in a call that never yields, so there's no damage to find.
+  if actual.yields() == 0 { return none }
 
-  finding_after_run(actual, expected, later)
+  @compare_later_calls(script, actual, ideal, strict) else @compare_with_orderings(ideal)
 }
 
 fn Judge.compare_with_orderings(self, run: Run<C>) -> Finding<C>? {
@@ -127,8 +124,9 @@ fn Judge.compare_with_orderings(self, run: Run<C>) -> Finding<C>? {
   var near_miss: Difference<C>? = none
   ordering = find_ordering(@start, run.calls, @orderings, @limits, end_state => {
     if end_state.observe() != view { return false }
-    near_miss = @later_difference(run.end_state, end_state, strict, _ => [])
-    near_miss is none
+    :parted(difference) = @follow_up(run.end_state, end_state, strict) else return true
+    near_miss = difference
+    false
   })
 
   if ordering is not none { return none }
@@ -138,45 +136,4 @@ fn Judge.compare_with_orderings(self, run: Run<C>) -> Finding<C>? {
     trace: run.trace + later.actual,
     expected: run.trace + later.expected,
   }
-}
-
-// Makes each listed call from both states, and then plays what `repeats` gives.
-fn Judge.later_difference(
-  self,
-  actual_state: C,
-  expected_state: C,
-  comparison: Comparison,
-  repeats: fn([Host<C>]) -> List<Repeat<C>>,
-) -> Difference<C>? {
-  var hosts = List<Host<C>>()
-  for operation in @follow_ups {
-    (actual, expected) =
-      @play_from_both(Script<C> { outer: operation }, actual_state, expected_state)
-    if comparison.compare_outcomes(actual, expected) is some(difference) { return difference }
-
-    // One that's stopped never gets to the calls that it defers.
-    if actual is :finished(run) and run.yields() > 0 {
-      hosts.push(Host { operation, yields: run.yields() })
-    }
-  }
-
-  for repeat in repeats(hosts) {
-    (actual, expected) = @play_from_both(repeat.script, actual_state, expected_state)
-    if repeat.comparison.compare_outcomes(actual, expected) is some(difference) {
-      return difference
-    }
-  }
-
-  none
-}
-
-fn Judge.play_from_both(
-  self,
-  script: Script<C>,
-  actual_state: C,
-  expected_state: C,
-) -> (Outcome<C>, Outcome<C>) {
-  (actual, _) = contain(actual_state, script, none, @limits)
-  (expected, _) = contain(expected_state, script, none, @limits)
-  (actual, expected)
 }

@@ -3,36 +3,27 @@
 
 part of judge
 
-// A listed call, and how often it yields as an ordinary call from the state after the injection.
-type Host<C: Component> { operation: C.Operation, yields: Size }
-
-type Repeat<C: Component> { script: Script<C>, comparison: Comparison }
-
-// Takes a pinned script, and the run that it had.
-fn repeats_of<C: Component>(
+// Takes a pinned script and its trace. Returns that script moved to the other yields where it
+// should be repeated, in the `hosts`, each of which yields as often as `yields` says.
+fn moved_repeats<C: Component>(
   script: Script<C>,
-  run: Run<C>,
-  hosts: [Host<C>],
-  comparison: Comparison,
-) -> List<Repeat<C>> {
-  var repeats: List<Repeat<C>> = [Repeat { script, comparison }]
+  trace: [Event<C>],
+  hosts: [C.Operation],
+  yields: [Size],
+) -> List<Script<C>> {
   pins = script.injected.filter_map(call => call.pin).filter(pin => pin.depth == 1)
-  first = pins.first()?.own_yields else return repeats
+  first = pins.first()?.own_yields else return []
 
-  // Another operation may defer calls at other yields. Calls from several callbacks aren't moved,
-  // since the ways to place them multiply, and those from each callback are an injection too.
-  can_move = pins.all(pin => pin.own_yields == first)
-    and run.trace.any(event => event is :returned(:deferred, _))
-  for host in hosts {
-    is_own = is_same_call(host.operation, script.outer)
-    for number in 1..=host.yields {
-      is_wanted = if number == first { not is_own } else { can_move }
-      if is_wanted {
-        repeats.push(Repeat {
-          script: script.moved(host.operation, number - first),
-          comparison: nan_tolerant,
-        })
-      }
+  // Another operation may defer calls at other yields. Calls from several callbacks stay at the
+  // same yields, since the ways to place them multiply, and those from each callback are an
+  // injection too.
+  can_shift = pins.all(pin => pin.own_yields == first)
+    and trace.any(event => event is :returned(:deferred, _))
+  var repeats = List<Script<C>>()
+  for at, host in hosts {
+    for number in 1..=yields[at] {
+      is_wanted = if number == first { not is_same_call(host, script.outer) } else { can_shift }
+      if is_wanted { repeats.push(script.moved(host, number - first)) }
     }
   }
 
