@@ -15,8 +15,8 @@ pub fn Judge.blame(self, script: Script<C>, run: Examined<C>, fails_without_it: 
 
   // A refused or deferred call that changes the observed state is blamed, whatever else is wrong.
   claim if succeeds
-      and script.injected.last() is some(last)
-      and acts_though_held_back(run.outcome.trace(), last.at) {
+      and script.injected.last()?.place is some(:event(last_at))
+      and acts_though_held_back(run.outcome.trace(), last_at) {
     result is not none
   }
 
@@ -25,7 +25,7 @@ pub fn Judge.blame(self, script: Script<C>, run: Examined<C>, fails_without_it: 
 
   // Orderings are only compared once every call is known to have been treated properly.
   if finding.fault == :no_ordering { return none }
-  at = script.injected[script.injected.size - 1].at
+  at = script.last_call_at()
   if visible_effect(run.outcome.trace(), at) is some(fault) {
     return found_by_reply(fault, run.outcome, at)
   }
@@ -69,17 +69,17 @@ fn Judge.judge_last_call(
   opportunities: [Opportunity],
 ) -> Finding<C>? {
   if not unpinned.made_last_call(outcome.trace()) { return none }
+  at = unpinned.last_call_at()
   script = unpinned.pinned_to(opportunities)
-  at = script.injected[script.injected.size - 1].at
   reply = return_of(outcome.trace(), at).map(((_, own_reply, _)) => own_reply)
   if @due_ruling(script, outcome.trace(), at) is some(ruling) {
-    if ruling != :allow { return @compare_held_back(script, outcome, ruling) }
+    if ruling != :allow { return @compare_held_back(script, outcome, at, ruling) }
     if reply is not some(:refused | :deferred) { return none }
     return found_by_reply(:not_allowed, outcome, at)
   }
 
   // With no ruling to go by, the call is held to the component's own reply.
-  if reply is some(:refused) { return @compare_held_back(script, outcome, :refuse) }
+  if reply is some(:refused) { return @compare_held_back(script, outcome, at, :refuse) }
   if reply is not some(:deferred) { return none }
 
   // It may wait for any operation that it's inside. If none fits, the outermost's run is shown.
@@ -87,7 +87,7 @@ fn Judge.judge_last_call(
     else panic("a call has an opportunity")
   var finding: Finding<C>? = none
   for level in reverse 0..opportunity.depth {
-    finding = try @compare_held_back(script, outcome, :defer(level))
+    finding = try @compare_held_back(script, outcome, at, :defer(level))
   }
 
   finding
@@ -103,17 +103,17 @@ fn Judge.due_ruling(self, script: Script<C>, trace: [Event<C>], at: Size) -> Rul
   opportunities.first_where(opportunity => opportunity.at == at + 2)?.last_ruling else Ruling.allow
 }
 
-// Compares a run with one in which the player applies `ruling` to the last call.
+// Compares a run with one in which the player applies `ruling` to the last call, which is event
+// number `at`.
 fn Judge.compare_held_back(
   self,
   script: Script<C>,
   actual: Outcome<C>,
+  at: Size,
   ruling: Ruling,
 ) -> Finding<C>? {
   var held_back = copy script
-  edit last = held_back.injected[script.injected.size - 1]
-  last.ruling = ruling
-  at = last.at
+  held_back.last_call().ruling = ruling
   (expected, _) = contain(@start, held_back, none, @limits)
 
   // Nothing that comes before the call is its doing.

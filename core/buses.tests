@@ -1,8 +1,8 @@
 // An event bus for the tests, with a choice of ways to meet a nested call, both sound and faulty.
 
 import ./component { Component, Reply }
-import ./play { Injected, Script }
 import ./policy { Treatment }
+import ./script { Injected, Script }
 
 pub type Op = emit | subscribe(Int) | unsubscribe(Int) | count
 
@@ -128,7 +128,10 @@ fn Bus.drain(edit self, yield: fn(edit Bus, Int)) {
 
 // A script that emits, with each call injected at the given place in the trace.
 pub fn emit_with(calls: [(Size, Op)]) -> Script<Bus> {
-  Script { outer: :emit, injected: calls.map(((at, operation)) => Injected<Bus> { at, operation }) }
+  Script {
+    outer: :emit,
+    injected: calls.map(((at, operation)) => Injected<Bus> { place: :event(at), operation }),
+  }
 }
 
 // A policy that allows count, and gives every other call the same treatment.

@@ -3,7 +3,8 @@
 
 import tasks
 import ./component { Component, Event }
-import ./play { Opportunity, Policy, Run, Script, play }
+import ./play { Policy, Run, play }
+import ./script { Opportunity, Script }
 
 // A run may yield `yields_per_call` times for each call in its script. It may use `time` of CPU
 // time, and may only wait until that long after it began.
@@ -82,7 +83,7 @@ pub fn contain<C: Component>(
         trace.push(:called(script.outer))
       } else if script.injected.get(begun - 1) is some(call)
           and opportunities.last() is some(last)
-          and call.is_due(last) {
+          and call.place.is_due(last) {
         trace.push(:called(call.operation))
       }
 

@@ -5,8 +5,8 @@ part explore_laws
 import ./component { Component, Event, acts_though_held_back, is_same_call }
 import ./contain { Canceled }
 import ./judge { Examined, Fault, Finding, Judge }
-import ./play { Injected, Opportunity, Script }
 import ./report { Failure, Pair, Report, nested_calls }
+import ./script { Injected, Opportunity, Script }
 import ./search { Bounds, Limit, Plan, Route, Search, stays_queued }
 
 // An outer operation fails with no call injected, so there's nothing to compare an injection with.
@@ -134,7 +134,11 @@ fn Exploration.try_next(edit self, judge: Judge<C>, plan: Plan) fails FailsAlone
   proved require @search.current() == plan
 
   spec start = self
-  injected = plan.steps.map(step => Injected<C> { at: step.at, operation: @attempts[step.attempt] })
+  injected = plan.steps.map(step => Injected<C> {
+    place: :event(step.at),
+    operation: @attempts[step.attempt],
+  })
+
   script = Script<C> { outer: @outers[plan.outer], injected }
   run = judge.examine(script)
   if plan.parent is some(parent) {
@@ -192,13 +196,13 @@ pub fn Exploration.report(self) -> Report<C> {
 // was nested, so it's the outer operation that failed.
 fn failure_of<C: Component>(script: Script<C>, run: Examined<C>, finding: Finding<C>) -> Failure<C>
     fails FailsAlone {
-  last = script.injected[script.injected.size - 1]
+  at = script.last_call_at()
   was_made = script.made_last_call(run.outcome.trace())
   is_stopped = finding.fault is :stopped(_)
   fault: Fault = if was_made or is_stopped { finding.fault } else { :not_repeatable }
-  opportunity = run.opportunities.last_where(opportunity => opportunity.at <= last.at)
+  opportunity = run.opportunities.last_where(opportunity => opportunity.at <= at)
     else fail FailsAlone { operation: "{script.outer}", fault }
-  lead_up = run.outcome.trace()[..opportunity.at] + [Event<C>.called(last.operation)]
+  lead_up = run.outcome.trace()[..opportunity.at] + [Event<C>.called(script.last_call().operation)]
   calls = nested_calls(lead_up)
 
   // A run that kept yielding would fill the report with what came after the call.
@@ -226,10 +230,9 @@ pub spec fn follows<C: Component>(
     and script.injected.size == route.steps.size
     and every i, step in route.steps {
       step.attempt < attempts.size
-        and script.injected[i].at == step.at
+        and script.injected[i].place == :event(step.at)
         and identical(script.injected[i].operation, attempts[step.attempt])
         and script.injected[i].ruling is none
-        and script.injected[i].pin is none
     }
 }
 

@@ -40,7 +40,7 @@ pub proof fn misses_nothing<C: Component>(
   spec bounds = exploration.search.bounds
 
   require made.run.opportunities.has(opportunity)
-    and script.injected.all(call => call.at < opportunity.at)
+    and script.injected.all(call => call.place is :event(at) and at < opportunity.at)
   require opportunity.depth <= bounds.depth and script.injected.size < bounds.calls
   require exploration.search.left_over.over_budget == 0
     or exploration.rows[made.route.outer].any(pair => not pair.is_cut_short)
@@ -104,7 +104,7 @@ spec fn have_same_calls<C: Component>(a: Script<C>, b: Script<C>) -> Bool {
   is_same_call(a.outer, b.outer)
     and a.injected.size == b.injected.size
     and every i, call in a.injected {
-      call.at == b.injected[i].at and is_same_call(call.operation, b.injected[i].operation)
+      call.place == b.injected[i].place and is_same_call(call.operation, b.injected[i].operation)
     }
 }
 
@@ -115,5 +115,5 @@ spec fn adds_call<C: Component>(
   operation: C.Operation,
 ) -> Bool {
   identical(longer.outer, script.outer)
-    and identical(longer.injected, script.injected + [Injected<C> { at, operation }])
+    and identical(longer.injected, script.injected + [Injected<C> { place: :event(at), operation }])
 }

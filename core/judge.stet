@@ -5,16 +5,15 @@
 //
 // Each comparison goes on to later calls, since some damage only shows in those.
 
-part blame, differences, later_calls, repeats
+part blame, differences, later_calls
 
 import ./comparison { Comparison, Difference, nan_tolerant, strict, worth_showing }
-import ./component {
-  Component, Event, Reply, acts_though_held_back, holds_back_cleanly, is_same_call,
-}
+import ./component { Component, Event, Reply, acts_though_held_back, holds_back_cleanly }
 import ./contain { Canceled, Outcome, RunLimits, Stop, contain }
 import ./orderings { Orderings, find_ordering }
-import ./play { Opportunity, Policy, Run, Script }
+import ./play { Policy, Run }
 import ./policy { Ruling }
+import ./script { Opportunity, Script }
 
 pub type Fault =
   | not_allowed

@@ -54,7 +54,7 @@ fn Judge.repeat(
 ) -> Difference<C>? {
   if not actual.turned_away { return none }
   if @compare_repeat(script, actual, expected, comparison) is some(found) { return found }
-  for moved in moved_repeats(script, actual.trace, @follow_ups, yields) {
+  for moved in script.moved_repeats(actual.trace, @follow_ups, yields) {
     if @compare_repeat(moved, actual, expected, nan_tolerant) is some(found) { return found }
   }
 

@@ -6,61 +6,7 @@
 
 import ./component { Component, Event, Reply, holds_back_cleanly, print_alike, shows }
 import ./policy { Ruling, Treatment, rule }
-
-// A moment at which a callback can call back: as it starts, or after a call that it made. A call
-// made there would be event number `at` of the trace, inside `depth` operations. The run has
-// yielded `yields` times so far, and the innermost call `own_yields` times, counting the deferred
-// calls that it carries out. `last_ruling` is on the call that the callback has just made, and is
-// `:allow` as it starts.
-pub data Opportunity { at: Size, depth: Size, yields: Size, own_yields: Size, last_ruling: Ruling }
-
-pub data Injected<C: Component> {
-  at: Size,
-  operation: C.Operation,
-  // The player applies this, with or without a policy.
-  ruling: Ruling? = none,
-  // Where the script's first run made this call, if it's being played again.
-  pin: Opportunity? = none,
-}
-
-// Whether this call is made at an opportunity, if it's the next in its script. A pinned call is
-// made in the same callback as before. If the call that it was inside returns first, it follows
-// that call.
-pub fn Injected.is_due(self, opportunity: Opportunity) -> Bool {
-  pin = @pin else return opportunity.at == @at
-  opportunity.depth < pin.depth
-    or (opportunity.depth == pin.depth and opportunity.own_yields >= pin.own_yields)
-}
-
-// The injected calls are in the order that they begin. With none, this is an ordinary call. If a
-// run has no opportunity for one, neither that call nor any later one is made.
-pub data Script<C: Component> { outer: C.Operation, injected: List<Injected<C>> = [] }
-
-// Whether a run of this script got as far as its last injected call.
-pub fn Script.made_last_call(self, trace: [Event<C>]) -> Bool {
-  trace.count(event => event is :called(_)) > @injected.size
-}
-
-// Readies a script to be played again, given the opportunities of its first run. Its calls may then
-// yield more or less often, so that the same event number would be inside another call, or nowhere.
-pub fn Script.pinned_to(self, opportunities: [Opportunity]) -> Script<C> {
-  var pinned = copy self
-  for edit call in pinned.injected {
-    call.pin = opportunities.first_where(opportunity => opportunity.at == call.at)
-  }
-
-  pinned
-}
-
-// Moves a pinned script's calls into another outer operation, and this many of its yields later.
-pub fn Script.moved(self, outer: C.Operation, later_by: Int) -> Script<C> {
-  var injected = copy @injected
-  for edit call in injected {
-    if edit call.pin is some(pin) and pin.depth == 1 { pin.own_yields += later_by }
-  }
-
-  Script { outer, injected }
-}
+import ./script { Opportunity, Script }
 
 // A call that reached the component, and what came of it. `callbacks` has only its own yields. A
 // deferred call's answer is none, since no caller gets it.
@@ -243,7 +189,7 @@ fn Player.call_back(edit self, edit state: C, on_opportunity: fn(Opportunity, [E
 
     on_opportunity(opportunity, @trace)
     injected = @script.injected.get(@next_injected) else return
-    if not injected.is_due(opportunity) { return }
+    if not injected.place.is_due(opportunity) { return }
     @next_injected += 1
     last_ruling = injected.ruling else @ruling(injected.operation)
     @call(edit state, injected.operation, last_ruling, on_opportunity)

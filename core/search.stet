@@ -4,7 +4,7 @@
 // there's only one way to arrive at each. Runs are numbered in the order that they're made: each
 // outer operation alone, then the injections of one call, then those of two, and so on.
 
-import ./play { Opportunity }
+import ./script { Opportunity }
 
 pub data Bounds { depth: Size, calls: Size, budget: Size }
 

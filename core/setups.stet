@@ -13,7 +13,8 @@ import ./component { Component }
 import ./contain { Canceled, RunLimits, contain }
 import ./explore { FailsAlone }
 import ./judge { Fault }
-import ./play { Run, Script }
+import ./play { Run }
+import ./script { Script }
 
 // An ordinary call fails after the calls in `setup`, of which there's at least one. This isn't a
 // field of FailsAlone, since that would break the patterns that name its two fields.
