@@ -99,9 +99,14 @@ fn Judge.due_ruling(self, script: Script<C>, trace: [Event<C>], at: Size) -> Rul
   (ideal, opportunities) = contain(@start, script, @policy, @limits)
   if nan_tolerant.first_difference(ideal.trace(), trace) <= at { return none }
 
-  // A call that's held back takes two events, and its callback then has another opportunity.
-  opportunities.first_where(opportunity => opportunity.at == at + 2)?.last_ruling else Ruling.allow
+  // If the call was held back, its callback has another opportunity straight afterward.
+  next = opportunities.first_where(opportunity => opportunity.at == after_held_back(at))
+  next?.last_ruling else Ruling.allow
 }
+
+// The number of the event that follows a call which is event number `at`, and which the player
+// holds back. Such a call takes two events: itself, and its reply.
+fn after_held_back(at: Size) -> Int { at + 2 }
 
 // Compares a run with one in which the player applies `ruling` to the last call, which is event
 // number `at`.
@@ -128,13 +133,14 @@ fn Judge.compare_held_back(
       else @compare_later_calls(script, run, due, nan_tolerant)
   }
 
-  finding_in_run(try nan_tolerant.compare_outcomes(actual, expected, at + 2))
+  // Even a run that ran out of time has to get as far as the call's reply.
+  finding_in_run(try nan_tolerant.compare_outcomes(actual, expected, needed: after_held_back(at)))
 }
 
 // A finding that's plain once the last call, which is event number `at`, has replied.
 fn found_by_reply<C: Component>(fault: Fault, outcome: Outcome<C>, at: Size) -> Finding<C> {
   (end, _, _) = return_of(outcome.trace(), at) else panic("the call has replied")
-  Finding { fault, trace: worth_showing(outcome, end) }
+  Finding { fault, trace: outcome.shown_through(end) }
 }
 
 // Returns the reply to the last call, which is event number `at`, with its own number and the state

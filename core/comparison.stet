@@ -46,12 +46,7 @@ pub fn Comparison.compare_outcomes<C: Component>(
 ) -> Difference<C>? {
   if @outcomes_match(actual, expected, needed) { return none }
   at = @first_difference(actual.trace(), expected.trace())
-  @difference_at(at, worth_showing(actual, at), worth_showing(expected, at))
-}
-
-// A run that kept yielding would fill the report, so a stopped one ends with event number `at`.
-pub fn worth_showing<C: Component>(outcome: Outcome<C>, at: Size) -> [Event<C>] {
-  if outcome is :finished(_) { outcome.trace() } else { outcome.trace().first_items(at + 1) }
+  @difference_at(at, actual.shown_through(at), expected.shown_through(at))
 }
 
 fn Comparison.difference_at<C: Component>(

@@ -33,6 +33,28 @@ pub fn Outcome.trace(self) -> [Event<C>] {
   }
 }
 
+// The part of the trace that's worth showing for a fault at event number `at`. A stopped run ends
+// there, since one that kept yielding would fill the report.
+pub fn Outcome.shown_through(self, at: Size) -> [Event<C>] {
+  if self is :finished(_) { @trace() } else { @trace().first_items(at + 1) }
+}
+
+// Progress is only logged at an opportunity, so the log lacks a call that was stopped before it got
+// to one of its own. That's the outer operation, or the call that was due at the last opportunity.
+fn stopped_trace<C: Component>(
+  script: Script<C>,
+  take logged: List<Event<C>>,
+  opportunities: [Opportunity],
+) -> List<Event<C>> {
+  last = opportunities.last() else return [:called(script.outer)]
+  made = logged.count(event => event is :called(_)) - 1
+  if script.injected.get(made) is some(next) and next.place.is_due(last) {
+    logged.push(:called(next.operation))
+  }
+
+  logged
+}
+
 // The check's own task was canceled, which says nothing about the component.
 pub data Canceled {}
 
@@ -75,18 +97,7 @@ pub fn contain<C: Component>(
     ) catch Stop(stop) {
       opportunities = Progress<C>.opportunities()
       ran_away = opportunities.last() is some(last) and is_runaway(last, script, limits)
-      var trace = Progress<C>.trace()
-
-      // A call may have been stopped before it got to an opportunity of its own.
-      begun = trace.count(event => event is :called(_))
-      if begun == 0 {
-        trace.push(:called(script.outer))
-      } else if script.injected.get(begun - 1) is some(call)
-          and opportunities.last() is some(last)
-          and call.place.is_due(last) {
-        trace.push(:called(call.operation))
-      }
-
+      trace = stopped_trace(script, Progress<C>.trace(), opportunities)
       :stopped(if stop == :panicked and ran_away { :too_many_yields } else { stop }, trace)
     }
 

@@ -2,10 +2,11 @@
 
 part explore_laws
 
-import ./component { Component, Event, acts_though_held_back, is_same_call }
+import ./component { Component, acts_though_held_back, is_same_call }
 import ./contain { Canceled }
+import ./failures { made_call_failure, missed_call_failure, missed_call_fault }
 import ./judge { Examined, Fault, Finding, Judge }
-import ./report { Failure, Pair, Report, nested_calls }
+import ./report { Failure, Pair, Report }
 import ./script { Injected, Opportunity, Script }
 import ./search { Bounds, Limit, Plan, Route, Search, stays_queued }
 
@@ -144,7 +145,7 @@ fn Exploration.try_next(edit self, judge: Judge<C>, plan: Plan) fails FailsAlone
   if plan.parent is some(parent) {
     edit pair = @rows[plan.outer][plan.steps[plan.steps.size - 1].attempt]
     if pair.failure is none and judge.blame(script, run, @has_failed[parent]) is some(found) {
-      pair.failure = failure_of(script, run, found)
+      pair.failure = failure_or_fail_check(script, run, found)
     }
 
     pair.tried += 1
@@ -191,26 +192,17 @@ pub fn Exploration.report(self) -> Report<C> {
   Report { rows: @rows, left_over: @search.left_over }
 }
 
-// The failure's nested calls end with the script's last. If the run was stopped early or went
-// another way, that's shown at the last opportunity before it was due. With no opportunity, nothing
-// was nested, so it's the outer operation that failed.
-fn failure_of<C: Component>(script: Script<C>, run: Examined<C>, finding: Finding<C>) -> Failure<C>
-    fails FailsAlone {
-  at = script.last_call_at()
-  was_made = script.made_last_call(run.outcome.trace())
-  is_stopped = finding.fault is :stopped(_)
-  fault: Fault = if was_made or is_stopped { finding.fault } else { :not_repeatable }
-  opportunity = run.opportunities.last_where(opportunity => opportunity.at <= at)
+// If a run had no opportunity for its last call, nothing was nested. So it's the outer operation
+// that went wrong, which fails the whole check.
+fn failure_or_fail_check<C: Component>(
+  script: Script<C>,
+  run: Examined<C>,
+  finding: Finding<C>,
+) -> Failure<C> fails FailsAlone {
+  if script.made_last_call(run.outcome.trace()) { return made_call_failure(script, run, finding) }
+  fault = missed_call_fault(finding.fault)
+  missed_call_failure(script, run, fault)
     else fail FailsAlone { operation: "{script.outer}", fault }
-  lead_up = run.outcome.trace()[..opportunity.at] + [Event<C>.called(script.last_call().operation)]
-  calls = nested_calls(lead_up)
-
-  // A run that kept yielding would fill the report with what came after the call.
-  if is_stopped or not was_made {
-    return Failure { fault, calls, trace: lead_up, expected: [] }
-  }
-
-  Failure { fault, calls, trace: finding.trace, expected: finding.expected }
 }
 
 // Whether a run is one of the injections of the pair with these indexes.

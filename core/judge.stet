@@ -7,7 +7,7 @@
 
 part blame, differences, later_calls
 
-import ./comparison { Comparison, Difference, nan_tolerant, strict, worth_showing }
+import ./comparison { Comparison, Difference, nan_tolerant, strict }
 import ./component { Component, Event, Reply, acts_though_held_back, holds_back_cleanly }
 import ./contain { Canceled, Outcome, RunLimits, Stop, contain }
 import ./orderings { Orderings, find_ordering }
