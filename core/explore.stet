@@ -6,7 +6,7 @@ import ./component { Component, acts_though_held_back, is_same_call }
 import ./contain { Canceled }
 import ./failures { made_call_failure, missed_call_failure, missed_call_fault }
 import ./judge { Examined, Fault, Finding, Judge }
-import ./report { Failure, Pair, Report }
+import ./report { Failure, Pair }
 import ./script { Injected, Opportunity, Script }
 import ./search { Bounds, Limit, Plan, Route, Search, stays_queued }
 
@@ -186,10 +186,6 @@ pub fn cut_short<C: Component>(edit row: List<Pair<C>>) {
   claim identical(row, (old row).map(pair => Pair { ..pair, is_cut_short: true }))
 
   for edit pair in row { pair.is_cut_short = true }
-}
-
-pub fn Exploration.report(self) -> Report<C> {
-  Report { rows: @rows, left_over: @search.left_over }
 }
 
 // If a run had no opportunity for its last call, nothing was nested. So it's the outer operation

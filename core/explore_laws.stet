@@ -62,14 +62,6 @@ pub proof fn misses_nothing<C: Component>(
   }
 }
 
-// If a report is called safe, every run passed, and the budget turned nothing away.
-pub proof fn a_safe_report_hides_nothing<C: Component>(exploration: Exploration<C>) {
-  require exploration.report().is_safe()
-
-  claim every made in exploration.runs { made.run.finding is none }
-  claim exploration.search.left_over.over_budget == 0
-}
-
 // Even if other pairs are unsafe, no run fails whose calls are all of pairs that aren't.
 pub proof fn safe_calls_pass_together<C: Component>(exploration: Exploration<C>, number: Int) {
   require 0 <= number < exploration.runs.size
@@ -97,7 +89,7 @@ pub proof fn safe_calls_pass_together<C: Component>(exploration: Exploration<C>,
 pub proof fn passing_runs_are_not_blamed<C: Component>(exploration: Exploration<C>) {
   require every made in exploration.runs { made.run.finding is none }
 
-  claim exploration.report().rows.all(row => row.all(pair => pair.verdict() != :unsafe))
+  claim exploration.rows.all(row => row.all(pair => pair.verdict() != :unsafe))
 }
 
 spec fn have_same_calls<C: Component>(a: Script<C>, b: Script<C>) -> Bool {

@@ -100,7 +100,13 @@ pub fn Report.pairs(self) -> List<Pair<C>> { @rows.flat_map(row => row) }
 pub fn Report.tried(self) -> Int {
   claim result == tried_in(@rows)
 
-  @rows.sum(row => row.sum(pair => pair.tried))
+  count_tried(@rows)
+}
+
+internal fn count_tried<C: Component>(rows: [List<Pair<C>>]) -> Int {
+  claim result == tried_in(rows)
+
+  rows.sum(row => row.sum(pair => pair.tried))
 }
 
 pub spec fn tried_in<C: Component>(rows: [List<Pair<C>>]) -> Int {

@@ -7,7 +7,7 @@ import ./component { Component }
 import ./contain { Canceled }
 import ./explore { FailsAlone, cut_short, explore, has_no_repeats }
 import ./judge { Judge }
-import ./report { Pair, Report, SetupCounts, tried_in }
+import ./report { Pair, Report, SetupCounts, count_tried, tried_in }
 import ./search { Bounds }
 import ./setups { FailsAfterSetup, Setups, after_setup }
 import ./totals { Totals }
@@ -46,7 +46,7 @@ pub fn survey<C: Component, K: Key + Owned>(
   }
 
   var totals = Totals(explore(judge, outers, attempts, bounds))
-  while not setups.is_finished() and totals.tried() + setups.made < bounds.budget {
+  while not setups.is_finished() and count_tried(totals.rows) + setups.made < bounds.budget {
     invariant are_for_kept(totals, setups)
     invariant totals.explorations.all(one => one.is_whole(outers, attempts, bounds))
     invariant tried_in(totals.rows) + setups.made <= bounds.budget
@@ -55,7 +55,7 @@ pub fn survey<C: Component, K: Key + Owned>(
 
     start = setups.make_next(judge.limits) else continue
     from_there = Judge { ..judge, start, follow_ups: copy judge.follow_ups }
-    rest = Bounds { ..bounds, budget: bounds.budget - totals.tried() - setups.made }
+    rest = Bounds { ..bounds, budget: bounds.budget - count_tried(totals.rows) - setups.made }
     found = explore(from_there, copy outers, copy attempts, rest) catch FailsAlone(alone) {
       fail after_setup(setups.calls_of(setups.made), alone)
     }
@@ -63,7 +63,10 @@ pub fn survey<C: Component, K: Key + Owned>(
     prove totals.left_over.over_budget == 0
     prove tried_in(found.rows) == found.search.routes.size - outers.size
     prove found.search.left_over.over_budget == 0 or tried_in(found.rows) == rest.budget
-    totals.add(found, setups)
+
+    // Listing every set-up would take time in the square of their length.
+    listed = if totals.gains_a_failure(found) { setups.calls_of(setups.made) } else { [] }
+    totals.add(found, proof_only(setups.calls_in(setups.made)), listed)
   }
 
   Survey { setups, totals }
@@ -109,7 +112,7 @@ spec fn are_for_kept<C: Component, K: Key + Owned>(
   setups: Setups<C, K>,
 ) -> Bool {
   totals.explorations.size == setups.kept.size and every at, number in setups.kept {
-    identical(totals.setup_calls[at], setups.calls_in(number))
+    identical(totals.calls_before[at], setups.calls_in(number))
   }
 }
 

@@ -4,17 +4,16 @@ import ./component { Component }
 import ./explore { Exploration }
 import ./report { Failure, Pair, tried_in }
 import ./search { LeftOver }
-import ./setups { Setups }
 
-// `explorations` has the starting state's, and then one for each set-up that's kept. `setup_calls`
+// `explorations` has the starting state's, and then one for each set-up that's kept. `calls_before`
 // has the calls that came before each.
 pub type Totals<C: Component> {
   pub readonly rows: List<List<Pair<C>>>,
   pub readonly left_over: LeftOver,
   pub readonly explorations: ProofOnly<List<Exploration<C>>>,
-  pub readonly setup_calls: ProofOnly<List<List<C.Operation>>>,
+  pub readonly calls_before: ProofOnly<List<List<C.Operation>>>,
 }
-  claim @explorations.size == @setup_calls.size > 0
+  claim @explorations.size == @calls_before.size > 0
   claim every one in @explorations { have_same_pairs(@rows, one.rows) }
   // The counts are totals, and a pair is cut short or has a failure if that's so from any state.
   claim @left_over.over_depth == @explorations.sum(one => one.search.left_over.over_depth)
@@ -47,7 +46,7 @@ pub type Totals<C: Component> {
             and if number == 0 {
               identical(kept, found)
             } else {
-              is_with_setup(kept, found, @setup_calls[number])
+              is_with_setup(kept, found, @calls_before[number])
             }
         }
       }
@@ -59,38 +58,47 @@ pub fn Totals.new(first: Exploration<C>) -> Totals<C> {
     rows: first.rows,
     left_over: first.search.left_over,
     explorations: proof_only([first]),
-    setup_calls: proof_only([[]]),
+    calls_before: proof_only([[]]),
   }
 }
 
-pub fn Totals.tried(self) -> Int {
-  claim result == tried_in(@rows)
-
-  @rows.sum(row => row.sum(pair => pair.tried))
-}
-
-// Adds what was found after the latest set-up.
-pub fn Totals.add<C: Component, K: Key + Owned>(
-  edit self,
-  found: Exploration<C>,
-  setups: Setups<C, K>,
-) {
+// Whether `found` has a failure for a pair that has none yet.
+pub fn Totals.gains_a_failure(self, found: Exploration<C>) -> Bool {
   proved require have_same_pairs(@rows, found.rows)
 
-  claim identical(@explorations, old @explorations + [found])
-  claim identical(@setup_calls, old @setup_calls + [setups.calls_in(setups.made)])
-  claim tried_in(@rows) == tried_in(old @rows) + tried_in(found.rows)
+  for outer, row in @rows {
+    for attempt, pair in row {
+      if pair.failure is none and found.rows[outer][attempt].failure is not none { return true }
+    }
+  }
 
-  add_rows(edit @rows, found.rows, setups)
-  @left_over = @left_over.plus(found.search.left_over)
-  @explorations = proof_only(@explorations + [found])
-  @setup_calls = proof_only(@setup_calls + [setups.calls_in(setups.made)])
+  false
 }
 
-fn add_rows<C: Component, K: Key + Owned>(
+// Adds what was found after the calls in `setup`. Only a new failure needs them to be `listed`.
+pub fn Totals.add(
+  edit self,
+  found: Exploration<C>,
+  setup: ProofOnly<List<C.Operation>>,
+  listed: [C.Operation],
+) {
+  proved require have_same_pairs(@rows, found.rows)
+  proved require identical(listed, setup) or not @gains_a_failure(found)
+
+  claim identical(@explorations, old @explorations + [found])
+  claim identical(@calls_before, old @calls_before + [setup])
+  claim tried_in(@rows) == tried_in(old @rows) + tried_in(found.rows)
+
+  add_rows(edit @rows, found.rows, listed)
+  @left_over = @left_over.plus(found.search.left_over)
+  @explorations = proof_only(@explorations + [found])
+  @calls_before = proof_only(@calls_before + [setup])
+}
+
+fn add_rows<C: Component>(
   edit rows: List<List<Pair<C>>>,
   later: [List<Pair<C>>],
-  setups: Setups<C, K>,
+  setup: [C.Operation],
 ) {
   proved require have_same_pairs(rows, later)
 
@@ -99,68 +107,60 @@ fn add_rows<C: Component, K: Key + Owned>(
   claim have_same_pairs(rows, before)
   claim every outer, row in rows {
     every attempt, pair in row {
-      is_sum_of(pair, before[outer][attempt], later[outer][attempt], setups)
+      is_sum_of(pair, before[outer][attempt], later[outer][attempt], setup)
     }
   }
 
   claim tried_in(rows) == tried_in(before) + tried_in(later)
 
-  for outer, edit row in rows { add_row(edit row, later[outer], setups) }
+  for outer, edit row in rows { add_row(edit row, later[outer], setup) }
 }
 
-fn add_row<C: Component, K: Key + Owned>(
-  edit row: List<Pair<C>>,
-  later: [Pair<C>],
-  setups: Setups<C, K>,
-) {
+fn add_row<C: Component>(edit row: List<Pair<C>>, later: [Pair<C>], setup: [C.Operation]) {
   proved require row.size == later.size
 
   spec before = old row
 
-  claim is_row_sum_of(row, before, later, setups)
+  claim is_row_sum_of(row, before, later, setup)
   claim row.sum(pair => pair.tried)
     == before.sum(pair => pair.tried) + later.sum(pair => pair.tried)
 
-  for attempt, edit pair in row { add_pair(edit pair, later[attempt], setups) }
+  for attempt, edit pair in row { add_pair(edit pair, later[attempt], setup) }
 }
 
-fn add_pair<C: Component, K: Key + Owned>(
-  edit pair: Pair<C>,
-  later: Pair<C>,
-  setups: Setups<C, K>,
-) {
-  claim is_sum_of(pair, old pair, later, setups)
+fn add_pair<C: Component>(edit pair: Pair<C>, later: Pair<C>, setup: [C.Operation]) {
+  claim is_sum_of(pair, old pair, later, setup)
 
   pair.tried += later.tried
   if later.is_cut_short { pair.is_cut_short = true }
   if pair.failure is none and later.failure is some(failure) {
-    pair.failure = Failure { ..failure, setup: setups.calls_of(setups.made) }
+    pair.failure = Failure { ..failure, setup }
   }
 }
 
-spec fn is_row_sum_of<C: Component, K: Key + Owned>(
+spec fn is_row_sum_of<C: Component>(
   sum: [Pair<C>],
   earlier: [Pair<C>],
   later: [Pair<C>],
-  setups: Setups<C, K>,
+  setup: [C.Operation],
 ) -> Bool {
   sum.size == earlier.size == later.size
-    and every attempt, pair in sum { is_sum_of(pair, earlier[attempt], later[attempt], setups) }
+    and every attempt, pair in sum { is_sum_of(pair, earlier[attempt], later[attempt], setup) }
 }
 
 // A pair keeps the first failure that it gets.
-spec fn is_sum_of<C: Component, K: Key + Owned>(
+spec fn is_sum_of<C: Component>(
   sum: Pair<C>,
   earlier: Pair<C>,
   later: Pair<C>,
-  setups: Setups<C, K>,
+  setup: [C.Operation],
 ) -> Bool {
   identical(sum.outer, earlier.outer)
     and identical(sum.attempt, earlier.attempt)
     and sum.tried == earlier.tried + later.tried
     and sum.is_cut_short == (earlier.is_cut_short or later.is_cut_short)
     and if earlier.failure is none and later.failure is some(found) {
-      sum.failure is some(kept) and is_with_setup(kept, found, setups.calls_in(setups.made))
+      sum.failure is some(kept) and is_with_setup(kept, found, setup)
     } else {
       identical(sum.failure, earlier.failure)
     }
