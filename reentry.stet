@@ -1,5 +1,14 @@
 // Makes a component's callbacks call back into it at every opportunity, and checks each outcome
 // against a policy that allows, defers or refuses such calls.
+//
+// A check is made of these, from the outside in. Each has a file in core/.
+// - A *survey* is the whole check. It makes the *set-ups*, explores from the starting state and
+//   from each of theirs, and adds up the *totals*, which become the *report*.
+// - An *exploration* is the check from one state. It asks its *search* which injection is next,
+//   has that judged, and tells the search of the opportunities that the run reached.
+// - The *search* only chooses and counts injections, and never sees the component.
+// - The *judge* *plays* an injection's *script* several ways, and compares those runs. Each is
+//   *contained*, so that a panic or a hang only ends that run.
 
 pub module
 

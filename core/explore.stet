@@ -1,4 +1,5 @@
-// Has each injection that the search finds judged, and gathers the results by pair.
+// An exploration is the part of a survey that begins from one state. It has each injection that its
+// search finds judged, and gathers the results by pair.
 
 part explore_laws
 
@@ -8,7 +9,7 @@ import ./failures { made_call_failure, missed_call_failure, missed_call_fault }
 import ./judge { Examined, Fault, Finding, Judge }
 import ./report { Failure, Pair }
 import ./script { Injected, Opportunity, Script }
-import ./search { Bounds, Limit, Plan, Route, Search, stays_queued }
+import ./search { Bounds, Plan, Reach, Route, Search, stays_queued }
 
 // An outer operation fails with no call injected, so there's nothing to compare an injection with.
 pub data FailsAlone { operation: Text, fault: Fault }
@@ -20,7 +21,8 @@ FailsAlone is Shown {
 // A run that was made, and the route that it followed.
 pub spec data Made<C: Component> { route: Route, run: Examined<C> }
 
-// A check that's under way. `rows` has a row for each outer operation, and a pair for each attempt.
+// An exploration that's under way. `rows` has a row for each outer operation, and a pair for each
+// attempt.
 pub type Exploration<C: Component> {
   pub readonly outers: List<C.Operation>,
   pub readonly attempts: List<C.Operation>,
@@ -61,9 +63,9 @@ pub type Exploration<C: Component> {
     or @rows.all(row => row.all(pair => not pair.is_cut_short))
   claim @search.left_over.over_budget == 0 or @rows.any(row => row.any(pair => pair.is_cut_short))
   // Each injection that a run leads on to is queued or counted as left over, once.
-  claim every limit: Limit {
-    @search.found(limit)
-      == @runs.sum(made => made.route.count(made.run.opportunities, @search.bounds, limit))
+  claim every reach: Reach {
+    @search.found(reach)
+      == @runs.sum(made => made.route.count(made.run.opportunities, @search.bounds, reach))
         * @attempts.size
   }
   // Each pair counts its own injections.

@@ -53,7 +53,7 @@ pub proof fn misses_nothing<C: Component>(
   // call.
   route = made.route.then(opportunity.at, attempt)
   prove exploration.search.has_queued(made.route, made.run.opportunities)
-  prove made.route.limit(opportunity, bounds) == :budget
+  prove made.route.reach(opportunity, bounds) == :within_bounds
   prove exploration.search.routes.has(route)
   if exploration.search.routes.find(route) is some(later) {
     next = exploration.runs[later].run.script

@@ -1,4 +1,4 @@
-// Chooses the injections to try, and counts those that are left over.
+// A search chooses the injections for one exploration to try, and counts those that are left over.
 //
 // An injection is an earlier run plus one call that begins after all of that run's calls. So
 // there's only one way to arrive at each. Runs are numbered in the order that they're made: each
@@ -37,19 +37,18 @@ pub spec fn Route.then(self, at: Size, attempt: Size) -> Route {
   Route { outer: @outer, steps: @steps + [Step { at, attempt }] }
 }
 
-pub spec type Limit = depth | calls | budget
+pub spec type Reach = within_bounds | past_depth | past_calls
 
-// The option that decides whether a run is extended at one of its opportunities, so that it's
-// `:budget` for one that's within the other two. It's none if the run already has a call there or
-// later.
-pub spec fn Route.limit(self, opportunity: Opportunity, bounds: Bounds) -> Limit? {
+// Whether `depth` and `calls` let a run be extended at one of its opportunities. It's none if the
+// run already has a call there or later.
+pub spec fn Route.reach(self, opportunity: Opportunity, bounds: Bounds) -> Reach? {
   if @steps.any(step => step.at >= opportunity.at) { return none }
-  if opportunity.depth > bounds.depth { return :depth }
-  if @steps.size >= bounds.calls { :calls } else { :budget }
+  if opportunity.depth > bounds.depth { return :past_depth }
+  if @steps.size >= bounds.calls { :past_calls } else { :within_bounds }
 }
 
-pub spec fn Route.count(self, opportunities: [Opportunity], bounds: Bounds, limit: Limit) -> Int {
-  opportunities.count(opportunity => @limit(opportunity, bounds) == limit)
+pub spec fn Route.count(self, opportunities: [Opportunity], bounds: Bounds, reach: Reach) -> Int {
+  opportunities.count(opportunity => @reach(opportunity, bounds) == reach)
 }
 
 pub spec fn Plan.route(self) -> Route { Route { outer: @outer, steps: @steps } }
@@ -137,9 +136,9 @@ pub fn Search.advance(edit self, plan: Plan, opportunities: [Opportunity]) {
 
   // Each that isn't queued is counted, once.
   claim @left_over.over_budget >= old @left_over.over_budget
-  claim every limit: Limit {
-    @found(limit)
-      == (old self).found(limit) + route.count(opportunities, @bounds, limit) * @attempt_count
+  claim every reach: Reach {
+    @found(reach)
+      == (old self).found(reach) + route.count(opportunities, @bounds, reach) * @attempt_count
   }
 
   spec start = self
@@ -158,9 +157,9 @@ pub fn Search.advance(edit self, plan: Plan, opportunities: [Opportunity]) {
       @can_follow(route, opportunities, @routes[run])
     }
 
-    invariant every limit: Limit {
-      @found(limit)
-        == start.found(limit) + route.count(opportunities[..done], @bounds, limit) * @attempt_count
+    invariant every reach: Reach {
+      @found(reach)
+        == start.found(reach) + route.count(opportunities[..done], @bounds, reach) * @attempt_count
     }
 
     if plan.steps.any(step => step.at >= opportunity.at) { continue }
@@ -201,7 +200,7 @@ fn Search.offer(edit self, parent: Size, at: Size) {
 // Whether each injection that the bounds let a run lead on to has been queued.
 pub spec fn Search.has_queued(self, route: Route, opportunities: [Opportunity]) -> Bool {
   every opportunity in opportunities {
-    if route.limit(opportunity, @bounds) == :budget {
+    if route.reach(opportunity, @bounds) == :within_bounds {
       every attempt in 0..@attempt_count { @routes.has(route.then(opportunity.at, attempt)) }
     }
   }
@@ -229,16 +228,17 @@ pub spec fn Search.can_follow(
   next: Route,
 ) -> Bool {
   any opportunity in opportunities {
-    route.limit(opportunity, @bounds) == :budget
+    route.reach(opportunity, @bounds) == :within_bounds
       and any attempt in 0..@attempt_count { next == route.then(opportunity.at, attempt) }
   }
 }
 
-pub spec fn Search.found(self, limit: Limit) -> Int {
-  match limit {
-    :depth => @left_over.over_depth
-    :calls => @left_over.over_calls
-    :budget => @left_over.over_budget + @routes.size - @outer_count
+// Counts the injections with this reach that have been found, whether queued or left over.
+pub spec fn Search.found(self, reach: Reach) -> Int {
+  match reach {
+    :past_depth => @left_over.over_depth
+    :past_calls => @left_over.over_calls
+    :within_bounds => @left_over.over_budget + @routes.size - @outer_count
   }
 }
 

@@ -1,5 +1,5 @@
-// Explores from the starting state, and then from the state after each set-up that's kept, on one
-// budget.
+// A survey is a whole check. It has an exploration from the starting state, and then one from the
+// state after each set-up that's kept, all on one budget.
 
 part survey_laws
 
