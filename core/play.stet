@@ -143,6 +143,9 @@ fn Player.perform(
     @yields += 1
     @own_yields += 1
     @stack.push(Paused { operation, callback })
+
+    // Proving that this ends would take a `decreases` clause in the user's own `run`.
+    // allow(may-not-terminate): each level of nesting uses up one of the script's injected calls.
     @call_back(edit paused, on_opportunity)
     _ = @stack.pop()
   })
